@@ -1,0 +1,29 @@
+// The plain solver: one metal at a time, with no lanes and no clever searches. The tests compare the
+// program with it, so it calls none of the program's functions.
+import ./metals { Family }
+
+pub data Metal { strength: F32, hardening: F64 }
+
+pub fn each_metal(families: [Family]) -> List<Metal> {
+  families.flat_map(family => {
+    family.strengths.map(strength => Metal { strength, hardening: family.hardening })
+  })
+}
+
+// The 65,536ths of a bend that a metal keeps. It rounds where the lanes do, so they agree exactly.
+pub fn kept(metal: Metal, surface_stretch: F64) -> Int {
+  heights = List.filled_by(32, i => (F64(i) + 0.5) / 32.0)
+  var stiffness = 0.0
+  for height in heights { stiffness += height * height }
+
+  var total = F32(0)
+  for height in heights {
+    flow = F32((height * surface_stretch).pow(metal.hardening) / surface_stretch)
+    elastic = metal.strength * flow
+    if F32(height) > elastic {
+      total += (F32(height) - elastic) * F32(height / stiffness * 65_536.0)
+    }
+  }
+
+  total.to_int() else panic("a share is finite")
+}
