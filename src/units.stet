@@ -6,6 +6,20 @@ pub type Millimetres = Decimal(3)
 // A thickness or a diameter, of up to 100 m.
 pub type Length = Millimetres where 0 < it.units <= 100_000_000
 
+pub type Percent = Decimal(1)
+pub type StretchLimit = Percent where 0 < it.units <= 1000
+
+// Angles count how far the sheet has turned: 0 is flat, 90 a corner and 180 a U.
+pub const full_turn = 360
+pub type WholeAngle = Int where 1 <= it <= full_turn
+
+// An angle that was read from a protractor.
+pub type Degrees = Decimal(2)
+pub type Reading = Degrees where 0 <= it.units <= 100 * full_turn
+
+// How far a reading may be off. The catalogue of metals is too coarse for less than half a degree.
+pub type Tolerance = Degrees where 50 <= it.units <= 100 * full_turn
+
 // The share of its length by which the outer surface of a bend has grown, as a fraction.
 pub fn surface_stretch(thickness: Length, pipe: Length) -> F64 {
   // The middle of the sheet keeps its length, at a radius of (pipe + thickness) / 2. The surface is

@@ -1,0 +1,134 @@
+// Reads the file that describes a batch of sheet. README.md shows its format.
+import ./units {
+  Degrees, Length, Millimetres, Percent, Reading, StretchLimit, Tolerance, WholeAngle,
+}
+
+pub data TestBend { line: Int, pipe: Length, bent_to: Reading, sprang_to: Reading }
+
+// `pipes` and `angles` are sorted, and have no repeats.
+pub data Batch {
+  thickness: Length,
+  limit: StretchLimit,
+  tolerance: Tolerance,
+  pipes: List<Length>,
+  angles: List<WholeAngle>,
+  tests: List<TestBend>,
+}
+
+// `line` is none if the mistake is something that's missing.
+pub data Mistake { line: Int?, message: Text }
+
+const usual_tolerance: Tolerance = 1
+const usual_angles: List<WholeAngle> = [15, 30, 45, 60, 75, 90, 105, 120, 135, 150, 165, 180]
+
+// One line's values, after its keyword.
+data Entry { line: Int, keyword: Str, values: List<Str> }
+
+fn Entry.mistake(self, message: Str) -> Mistake { Mistake { line: @line, message } }
+
+// Returns the value of a setting that can be given only once.
+fn Entry.only_value(self, is_repeat: Bool) -> Str {
+  if is_repeat { fail @mistake("{@keyword} is given twice") }
+  [value] = @values else fail @mistake("{@keyword} takes one number")
+  value
+}
+
+fn Entry.length(self, word: Str) -> Length {
+  if Millimetres.read(word) is some(n) and Length.of(n) is some(length) { return length }
+  fail @mistake("'{word}' isn't a length in mm from 0.001 to 100000, with up to 3 decimals")
+}
+
+fn Entry.limit(self, word: Str) -> StretchLimit {
+  // The sign is required, so that nobody's 0.2 for a fifth is read as 0.2%.
+  if word.strip_suffix("%") is some(digits)
+      and Percent.read(digits) is some(n)
+      and StretchLimit.of(n) is some(limit) {
+    return limit
+  }
+
+  fail @mistake("'{word}' isn't a stretch from 0.1% to 100%, such as 12% or 7.5%")
+}
+
+fn Entry.tolerance(self, word: Str) -> Tolerance {
+  if Degrees.read(word) is some(n) and Tolerance.of(n) is some(tolerance) { return tolerance }
+  fail @mistake("'{word}' isn't a tolerance from 0.5 to 360 degrees, with up to 2 decimals")
+}
+
+fn Entry.reading(self, word: Str) -> Reading {
+  if Degrees.read(word) is some(n) and Reading.of(n) is some(reading) { return reading }
+  fail @mistake("'{word}' isn't an angle from 0 to 360 degrees, with up to 2 decimals")
+}
+
+fn Entry.whole_angle(self, word: Str) -> WholeAngle {
+  if word.to_int() is some(n) and WholeAngle.of(n) is some(angle) { return angle }
+  fail @mistake("'{word}' isn't a whole number of degrees from 1 to 360")
+}
+
+fn Entry.test_bend(self) -> TestBend {
+  [pipe, bent_to, sprang_to] = @values
+    else fail @mistake("test takes three numbers: the pipe, the angle bent to and the angle after")
+
+  bend = TestBend {
+    line: @line,
+    pipe: @length(pipe),
+    bent_to: @reading(bent_to),
+    sprang_to: @reading(sprang_to),
+  }
+
+  if bend.bent_to == 0 {
+    fail @mistake("a test has to be bent to more than 0 degrees")
+  }
+
+  bend
+}
+
+fn missing(what: Str) -> Mistake {
+  Mistake { line: none, message: "there's no line for {what}" }
+}
+
+pub fn parse(text: Str) -> Batch {
+  var thickness: Length? = none, limit: StretchLimit? = none, tolerance: Tolerance? = none
+  var pipes = List<Length>(), angles = List<WholeAngle>(), tests = List<TestBend>()
+
+  // Some editors begin a file with a byte-order mark.
+  for index, line in text.trim_prefix("\u{feff}").lines() {
+    words = line.cut('#').0.words().list()
+    keyword = words.first() else continue
+    entry = Entry { line: index + 1, keyword, values: copy words[1..] }
+
+    match keyword {
+      "thickness" => thickness = entry.length(entry.only_value(thickness is not none))
+      "stretch" => limit = entry.limit(entry.only_value(limit is not none))
+      "tolerance" => tolerance = entry.tolerance(entry.only_value(tolerance is not none))
+      "pipes" | "angles" if entry.values.is_empty() => {
+        fail entry.mistake("{keyword} takes one or more numbers")
+      }
+      "pipes" => for word in entry.values { pipes.push(entry.length(word)) }
+      "angles" => for word in entry.values { angles.push(entry.whole_angle(word)) }
+      "test" => tests.push(entry.test_bend())
+      else => {
+        fail entry.mistake("'{keyword}' isn't thickness, stretch, pipes, test, angles or tolerance")
+      }
+    }
+  }
+
+  if pipes.is_empty() {
+    fail missing("the pipes' outside diameters, such as 'pipes 12 21.3'")
+  }
+
+  if tests.is_empty() { fail missing("a test bend, such as 'test 21.3 90 85'") }
+
+  pipes.sort()
+  pipes.dedup()
+  angles.sort()
+  angles.dedup()
+
+  Batch {
+    thickness: thickness else fail missing("the thickness, such as 'thickness 0.9'"),
+    limit: limit else fail missing("the stretch limit, such as 'stretch 12%'"),
+    tolerance: tolerance else usual_tolerance,
+    pipes,
+    angles: if angles.is_empty() { usual_angles } else { angles },
+    tests,
+  }
+}
