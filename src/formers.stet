@@ -1,0 +1,58 @@
+// Which pipes a sheet may be bent around. This is all exact arithmetic on the user's own numbers.
+import ./units { Length, Millimetres, Percent, StretchLimit }
+
+// The rule as a user would check it: a full turn of the outer surface is too much longer than a
+// full turn of the sheet's middle, which keeps its length. The diameter is in micrometres.
+pub spec fn overstretches(thickness: Length, limit: StretchLimit, diameter: Int) -> Bool {
+  outer = diameter + 2 * thickness.units
+  middle = diameter + thickness.units
+  1000 * outer > (1000 + limit.units) * middle
+}
+
+// The surface's stretch, rounded up so that a refused pipe never appears to be within the limit.
+pub fn stretch_percent(thickness: Length, pipe: Length) -> Percent {
+  claim every limit: StretchLimit {
+    (result > limit) == overstretches(thickness, limit, pipe.units)
+  }
+
+  Percent.units((1000 * thickness.units).ceil_div(pipe.units + thickness.units))
+}
+
+pub fn is_allowed(thickness: Length, limit: StretchLimit, pipe: Length) -> Bool {
+  claim result == not overstretches(thickness, limit, pipe.units)
+
+  stretch_percent(thickness, pipe) <= limit
+}
+
+pub type Advice =
+  | use_pipe(Length)        // the smallest of the user's pipes that's allowed
+  | find_pipe(Millimetres)  // none is, and this is the least diameter that would be
+
+// What to use in place of a refused pipe.
+pub fn advice(thickness: Length, limit: StretchLimit, pipes: [Length]) -> Advice {
+  claim if result is :use_pipe(chosen) {
+    pipes.has(chosen) and not overstretches(thickness, limit, chosen.units)
+  }
+
+  claim if result is :use_pipe(chosen) {
+    every pipe in pipes {
+      overstretches(thickness, limit, pipe.units) == (pipe < chosen)
+    }
+  }
+
+  claim if result is :find_pipe(_) {
+    every pipe in pipes { overstretches(thickness, limit, pipe.units) }
+  }
+
+  claim if result is :find_pipe(least) {
+    not overstretches(thickness, limit, least.units)
+      and overstretches(thickness, limit, least.units - 100)
+  }
+
+  if pipes.filter(pipe => is_allowed(thickness, limit, pipe)).min() is some(pipe) {
+    return :use_pipe(pipe)
+  }
+
+  tenths = (thickness.units * (1000 - limit.units)).ceil_div(100 * limit.units)
+  :find_pipe(Millimetres.units(100 * tenths))
+}
