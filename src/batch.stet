@@ -4,6 +4,7 @@ import ./units {
 }
 
 pub data TestBend { line: Int, pipe: Length, bent_to: Reading, sprang_to: Reading }
+  where bent_to > 0
 
 // `pipes` and `angles` are sorted, and have no repeats.
 pub data Batch {
@@ -68,18 +69,12 @@ fn Entry.test_bend(self) -> TestBend {
   [pipe, bent_to, sprang_to] = @values
     else fail @mistake("test takes three numbers: the pipe, the angle bent to and the angle after")
 
-  bend = TestBend {
-    line: @line,
-    pipe: @length(pipe),
-    bent_to: @reading(bent_to),
-    sprang_to: @reading(sprang_to),
-  }
-
-  if bend.bent_to == 0 {
+  bent = @reading(bent_to)
+  if bent == 0 {
     fail @mistake("a test has to be bent to more than 0 degrees")
   }
 
-  bend
+  TestBend { line: @line, pipe: @length(pipe), bent_to: bent, sprang_to: @reading(sprang_to) }
 }
 
 fn missing(what: Str) -> Mistake {

@@ -1,6 +1,8 @@
 // The plain solver: one metal at a time, with no lanes and no clever searches. The tests compare the
 // program with it, so it calls none of the program's functions.
+import ./batch { TestBend }
 import ./metals { Family }
+import ./units { Length, Tolerance }
 
 pub data Metal { strength: F32, hardening: F64 }
 
@@ -26,4 +28,13 @@ pub fn kept(metal: Metal, surface_stretch: F64) -> Int {
   }
 
   total.to_int() else panic("a share is finite")
+}
+
+pub fn stretch(thickness: Length, pipe: Length) -> F64 {
+  F64(thickness.units) / F64(pipe.units + thickness.units)
+}
+
+pub fn explains(metal: Metal, thickness: Length, tolerance: Tolerance, bend: TestBend) -> Bool {
+  ends_at = bend.bent_to.units * kept(metal, stretch(thickness, bend.pipe))
+  (ends_at - bend.sprang_to.units * 65_536).abs() <= tolerance.units * 65_536
 }

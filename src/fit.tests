@@ -1,0 +1,54 @@
+import ./plain
+import ./units { Degrees, Reading }
+
+fn expect_plain_fit(families: [Family], thickness: Length, tolerance: Tolerance, bend: TestBend) {
+  chosen = select(families, explaining(families, thickness, tolerance, bend))
+  expect plain.each_metal(chosen)
+    == plain.each_metal(families).filter(metal => plain.explains(metal, thickness, tolerance, bend))
+}
+
+test "any test bend keeps the same metals as the plain solver" (
+  thickness: Length,
+  tolerance: Tolerance,
+  bend: TestBend,
+) {
+  expect_plain_fit(metals.spread(3, 50), thickness, tolerance, bend)
+}
+
+test "so does a likely one, which keeps only some" {
+  bend = TestBend { line: 1, pipe: each(6, 21.3, 114), bent_to: 90, sprang_to: each(40, 80, 87.5) }
+  expect_plain_fit(metals.spread(5, each(64, 77)), 0.9, 1, bend)
+}
+
+test "a reading that's exactly the tolerance away still fits" {
+  expect window(TestBend { line: 1, pipe: 20, bent_to: 64, sprang_to: 32 }, 1) == (31_744, 33_792)
+  expect within([4, 5, 6, 7, 8], 5, 7).list() == [1, 2, 3]
+}
+
+test "nothing explains a sheet that closed further when it was let go" {
+  bend = TestBend { line: 1, pipe: 20, bent_to: each(0.01, 90), sprang_to: each(96, 360) }
+  expect explaining(metals.spread(5, 64), 0.9, 1, bend).is_empty()
+}
+
+// Honest tests would be called contradictory if the real metal fell in a gap of the catalogue.
+test "a metal between the catalogue's is explained from readings to the nearest degree" (
+  a: u8,
+  b: u8,
+) {
+  set_time_limit(120s)
+  metal = plain.Metal {
+    strength: F32(0.001 + 0.015 * F64(a) / 255.0),
+    hardening: 0.5 * F64(b) / 255.0,
+  }
+
+  families = metals.catalogue()
+  var common = BitSet.new().complement(65 * 1024)
+  bends: List<(Length, Reading)> = [(6, 90), (33.7, 180), (114, 135)]
+  for (pipe, bent_to) in bends {
+    ends_at = F64(bent_to) * F64(plain.kept(metal, plain.stretch(0.9, pipe))) / 65_536.0
+    sprang_to = Reading(Degrees(ends_at.round().to_int() else panic("an angle is finite")))
+    common.retain_all(explaining(families, 0.9, 1, TestBend { line: 1, pipe, bent_to, sprang_to }))
+  }
+
+  expect not common.is_empty()
+}
