@@ -1,0 +1,84 @@
+// Decides whether test bends agree, which they do if some one metal explains them all. A test is
+// known here by its position, and by the set of metals that explain it.
+import bitset { BitSet }
+
+pub type Clash =
+  | impossible             // no metal explains it, even by itself
+  | with_each(List<Size>)  // it contradicts each of these
+  | with_all(List<Size>)   // it contradicts these together, but no fewer of them
+
+pub data Suspect { position: Size, clash: Clash }
+
+// The suspects are the tests outside a largest group that agrees. If several groups are that large,
+// then `is_tied` is true, and a suspect is no likelier to be wrong than what it contradicts.
+pub data Disagreement { suspects: List<Suspect>, is_tied: Bool }
+
+// Returns the metals that explain every test, or fails with a Disagreement if there are none.
+pub fn common_metals(fits: [BitSet]) -> BitSet {
+  require not fits.is_empty()
+
+  var common = fits[0]
+  for fit in fits[1..] { common.retain_all(fit) }
+  if common.is_empty() { fail disagreement(fits) }
+  common
+}
+
+// The metals that explain the most tests.
+fn most_voted(fits: [BitSet]) -> List<Size> {
+  var votes = List<Int>()
+  for fit in fits {
+    last = fit.last() else continue
+    votes.grow_to(last + 1, 0)
+    for metal in fit.iter() { votes[metal] += 1 }
+  }
+
+  most = votes.max() else return []
+  positions(votes.size).filter(metal => votes[metal] == most)
+}
+
+fn positions(size: Size) -> List<Size> { List.filled_by(size, i => i) }
+
+fn disagreement(fits: [BitSet]) -> Disagreement {
+  leaders = most_voted(fits)
+  var agreeing = List<Size>(), others = List<Size>()
+  for position, fit in fits {
+    if leaders.first() is some(leader) and fit.has(leader) {
+      agreeing.push(position)
+    } else {
+      others.push(position)
+    }
+  }
+
+  Disagreement {
+    suspects: others.map(position => {
+      Suspect { position, clash: clash(fits[position], fits, agreeing) }
+    }),
+    is_tied: leaders.any(leader => agreeing.any(position => not fits[position].has(leader))),
+  }
+}
+
+fn clash(suspect: BitSet, fits: [BitSet], agreeing: [Size]) -> Clash {
+  if suspect.is_empty() { return :impossible }
+
+  direct = agreeing.filter(position => not fits[position].has_any(suspect))
+  if not direct.is_empty() { return :with_each(direct) }
+
+  // Each round adds tests until no metal is left. The last one added is needed, so it's kept.
+  var needed = List<Size>(), left = suspect
+  while not left.is_empty() {
+    position = first_to_exhaust(copy left, fits, agreeing)
+    needed.push(position)
+    left.retain_all(fits[position])
+  }
+
+  :with_all(needed.sorted())
+}
+
+fn first_to_exhaust(take left: BitSet, fits: [BitSet], agreeing: [Size]) -> Size {
+  for position in agreeing {
+    left.retain_all(fits[position])
+    if left.is_empty() { return position }
+  }
+
+  panic("a suspect agrees with a group that was already the largest")
+}
