@@ -38,3 +38,22 @@ pub fn explains(metal: Metal, thickness: Length, tolerance: Tolerance, bend: Tes
   ends_at = bend.bent_to.units * kept(metal, stretch(thickness, bend.pipe))
   (ends_at - bend.sprang_to.units * 65_536).abs() <= tolerance.units * 65_536
 }
+
+// Tries each whole degree in turn. 361 means that a full turn isn't enough.
+pub fn overbend(share: Int, wanted: Int) -> Int {
+  if share == 0 { return 361 }
+
+  var best = 1
+  for angle in 2..=361 {
+    miss = (angle * share - wanted * 65_536).abs()
+    if miss < (best * share - wanted * 65_536).abs() { best = angle }
+  }
+
+  best
+}
+
+// The lowest, the middle and the highest.
+pub fn summary(values: [Int]) -> (Int, Int, Int) {
+  sorted = values.sorted()
+  (sorted[0], sorted[(sorted.size - 1) / 2], sorted[sorted.size - 1])
+}
