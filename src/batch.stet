@@ -14,7 +14,7 @@ pub data Batch {
   pipes: List<Length>,
   angles: List<WholeAngle>,
   tests: List<TestBend>,
-}
+} where not tests.is_empty()
 
 // `line` is none if the mistake is something that's missing.
 pub data Mistake { line: Int?, message: Text }

@@ -1,6 +1,6 @@
-// The plain solver: one metal at a time, with no lanes and no clever searches. The tests compare the
-// program with it, so it calls none of the program's functions.
-import ./batch { TestBend }
+// The plain solver: one metal at a time, with no lanes and no clever searches. The tests compare
+// the program with it, so it calls none of the program's functions.
+import ./batch { Batch, TestBend }
 import ./metals { Family }
 import ./units { Length, Tolerance }
 
@@ -56,4 +56,16 @@ pub fn overbend(share: Int, wanted: Int) -> Int {
 pub fn summary(values: [Int]) -> (Int, Int, Int) {
   sorted = values.sorted()
   (sorted[0], sorted[(sorted.size - 1) / 2], sorted[sorted.size - 1])
+}
+
+pub fn fitting(families: [Family], sheet: Batch) -> List<Metal> {
+  each_metal(families).filter(metal => {
+    sheet.tests.all(bend => explains(metal, sheet.thickness, sheet.tolerance, bend))
+  })
+}
+
+// For each of the sheet's angles, a summary of how far these metals have to be bent.
+pub fn angles(candidates: [Metal], sheet: Batch, pipe: Length) -> List<(Int, Int, Int)> {
+  shares = candidates.map(metal => kept(metal, stretch(sheet.thickness, pipe)))
+  sheet.angles.map(wanted => summary(shares.map(share => overbend(share, wanted))))
 }

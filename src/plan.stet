@@ -1,0 +1,101 @@
+// Works out the workshop table: fits the tests, and then tries every angle on every pipe.
+import ./batch { Batch }
+import ./agreement
+import ./fit
+import ./formers { Advice, overstretches }
+import ./metals { Family, whole }
+import ./overbend { out_of_reach }
+import ./units { Length, WholeAngle }
+
+// Lengths are in millimetres.
+pub data Bend {
+  wanted: WholeAngle,
+  bend_to: WholeAngle,  // the middle one of the fitting metals' answers
+  low: Int,
+  high: Int,           // may be `out_of_reach`
+  inside_radius: F64,  // after springing back
+  flat_length: F64,    // of the sheet that's in the curve
+  deduction: F64?,     // what to take off the sum of the legs' outside lengths, up to a U
+}
+
+pub type Outcome = refused | allowed(Table)
+
+// `too_springy` has the angles that would take more than a full turn.
+pub data Table { bends: List<Bend>, too_springy: List<WholeAngle> }
+
+pub data Former { pipe: Length, outcome: Outcome }
+
+// `advice` is for the pipes that are refused.
+pub data Plan { fitting: Size, formers: List<Former>, advice: Advice }
+
+// The middle of the sheet keeps its length, so that's where the flat length is measured.
+fn finished_bend(
+  thickness: F64,
+  middle_radius: F64,
+  wanted: WholeAngle,
+  angles: overbend.Summary,
+) -> Bend {
+  flat_length = middle_radius * F64(wanted).to_radians()
+
+  // Up to 90 degrees, a leg is measured to the corner where the outer faces would meet. After that,
+  // it's measured to the outside of the curve.
+  setback = (middle_radius + thickness / 2.0) * (F64(min(wanted, 90)) / 2.0).to_radians().tan()
+
+  Bend {
+    wanted,
+    bend_to: angles.middle,
+    low: angles.low,
+    high: angles.high,
+    inside_radius: middle_radius - thickness / 2.0,
+    flat_length,
+    deduction: if wanted <= 180 { 2.0 * setback - flat_length } else { none },
+  }
+}
+
+fn table_for(fitting: [Family], sheet: Batch, pipe: Length) -> Table {
+  shares = metals.kept_shares(fitting, units.surface_stretch(sheet.thickness, pipe))
+  middle_share = F64(overbend.summarize(shares).middle) / F64(whole)
+  wrapped_radius = (F64(pipe) + F64(sheet.thickness)) / 2.0
+
+  var bends = List<Bend>(), too_springy = List<WholeAngle>()
+  for wanted in sheet.angles {
+    angles = overbend.summarize(overbend.search_all(shares, wanted))
+    if angles.middle == out_of_reach {
+      too_springy.push(wanted)
+    } else {
+      bends.push(finished_bend(F64(sheet.thickness), wrapped_radius / middle_share, wanted, angles))
+    }
+  }
+
+  Table { bends, too_springy }
+}
+
+// Fails with an agreement.Disagreement if no metal in the catalogue explains all the tests.
+pub fn make(sheet: Batch, catalogue: [Family]) -> Plan {
+  claim if succeeds { result.formers.map(former => former.pipe) == sheet.pipes }
+  claim if succeeds {
+    every former in result.formers {
+      (former.outcome is :refused) == overstretches(sheet.thickness, sheet.limit, former.pipe.units)
+    }
+  }
+
+  claim if succeeds {
+    result.advice == formers.advice(sheet.thickness, sheet.limit, sheet.pipes)
+  }
+
+  fits = sheet.tests.map(bend => fit.explaining(catalogue, sheet.thickness, sheet.tolerance, bend))
+  common = agreement.common_metals(fits)
+  fitting = fit.select(catalogue, common)
+
+  Plan {
+    fitting: common.count(),
+    formers: sheet.pipes.map(pipe => {
+      is_allowed = formers.is_allowed(sheet.thickness, sheet.limit, pipe)
+      Former {
+        pipe,
+        outcome: if is_allowed { :allowed(table_for(fitting, sheet, pipe)) } else { :refused },
+      }
+    }),
+    advice: formers.advice(sheet.thickness, sheet.limit, sheet.pipes),
+  }
+}

@@ -1,0 +1,115 @@
+import math { pi }
+import sim
+import ./batch { TestBend }
+import ./plain { Metal }
+import ./units { Degrees, Millimetres, Reading }
+
+fn expect_plain_table(sheet: Batch, catalogue: [Family]) {
+  candidates = plain.fitting(catalogue, sheet)
+  plan = make(sheet, catalogue) catch _ {
+    expect candidates.is_empty()
+    return
+  }
+
+  expect plan.fitting == candidates.size
+  for former in plan.formers {
+    :allowed(found) = former.outcome else continue
+    var bends = List<(Int, (Int, Int, Int))>(), too_springy = List<WholeAngle>()
+    for i, angles in plain.angles(candidates, sheet, former.pipe) {
+      wanted = sheet.angles[i]
+      if angles.1 > 360 { too_springy.push(wanted) } else { bends.push((wanted, angles)) }
+    }
+
+    expect found.too_springy == too_springy
+    expect found.bends.map(bend => (Int(bend.wanted), (bend.low, Int(bend.bend_to), bend.high)))
+      == bends
+  }
+}
+
+// Where a sheet of this metal ends up.
+fn released(metal: Metal, thickness: Length, pipe: Length, bent_to: Int) -> F64 {
+  F64(bent_to * plain.kept(metal, plain.stretch(thickness, pipe))) / 65_536.0
+}
+
+// A test bend on a sheet of this metal, read to the nearest degree.
+fn measure(metal: Metal, thickness: Length, pipe: Length, bent_to: WholeAngle) -> TestBend {
+  reading = released(metal, thickness, pipe, bent_to).round().to_int() else panic("it's finite")
+  TestBend {
+    line: 1,
+    pipe,
+    bent_to: Reading(Degrees(bent_to)),
+    sprang_to: Reading(Degrees(reading)),
+  }
+}
+
+fn any_length(most_mm: Int) -> Length { Length(Millimetres.units(100 + Sim.below(1000 * most_mm))) }
+
+test "generated batches get the plain solver's table" (_seed: u16) {
+  catalogue = metals.spread(5, 100)
+  metal = sim.one_of(plain.each_metal(catalogue))
+  thickness = any_length(3)
+  tests = List.filled_by(1 + Sim.below(3), _ => {
+    // Now and then, a test is made on the wrong sheet.
+    real = if Sim.below(8) == 0 { sim.one_of(plain.each_metal(catalogue)) } else { metal }
+    measure(real, thickness, any_length(100), 1 + Sim.below(360))
+  })
+
+  pipes = [any_length(10), any_length(100), any_length(1000)]
+  angles: List<WholeAngle> = [1 + Sim.below(360), 1 + Sim.below(90), 360]
+  expect_plain_table(Batch { thickness, limit: 15, tolerance: 1, pipes, angles, tests }, catalogue)
+}
+
+test "so does a real batch, with the whole catalogue" {
+  set_time_limit(120s)
+  text = "thickness 0.9\nstretch 12%\npipes 6 12 60.3 400\ntest 12 90 87\ntest 60.3 120 107"
+  expect make(batch.parse(text), metals.catalogue()).fitting > 0
+  expect_plain_table(batch.parse(text), metals.catalogue())
+}
+
+// Strengths and hardenings from handbooks. None of these is in the catalogue.
+table Real        | strength: F32 | hardening: F64 {
+  mild_steel      | 0.00265       | 0.26
+  stainless_steel | 0.0066        | 0.45
+  soft_aluminium  | 0.0026        | 0.2
+  hard_aluminium  | 0.0059        | 0.05
+  soft_brass      | 0.0082        | 0.49
+  spring_steel    | 0.011         | 0.03
+}
+
+test "after two tests, a real sheet ends within 1.5 degrees on a pipe that wasn't tested" {
+  real = each(Real.all)
+  metal = Metal { strength: real.strength, hardening: real.hardening }
+  tests = [measure(metal, 1, 12, 180), measure(metal, 1, 60, 180)]
+  angles: List<WholeAngle> = [10, 45, 90, 135, 180]
+  sheet = Batch { thickness: 1, limit: 20, tolerance: 1, pipes: [20, 33.7], angles, tests }
+
+  for former in make(sheet, metals.catalogue()).formers {
+    :allowed(found) = former.outcome else panic("the pipe is large enough")
+    expect found.bends.size == angles.size
+    for bend in found.bends {
+      ends_at = released(metal, 1, former.pipe, bend.bend_to)
+      expect (ends_at - F64(bend.wanted)).abs() <= 1.5
+
+      share = plain.kept(metal, plain.stretch(1, former.pipe))
+      expect bend.low <= plain.overbend(share, bend.wanted) <= bend.high
+
+      // The flat length is what was wrapped around the pipe, to within the angle's rounding.
+      per_degree = pi * (F64(former.pipe) + 1.0) / 360.0
+      expect (bend.flat_length / per_degree - F64(bend.bend_to)).abs() <= 0.6
+    }
+  }
+}
+
+test "lengths agree with a drawing" {
+  // The sheet is 2 thick, with an inside radius of 9 and an outside one of 11.
+  angles = overbend.Summary { low: 1, middle: 1, high: 1 }
+  corner = finished_bend(2.0, 10.0, 90, angles)
+  expect corner.inside_radius == 9.0 and corner.flat_length.is_near(5.0 * pi, 1e-9)
+
+  // Each has two flat parts of 39, and the outside length of its legs follows from that.
+  (wanted, leg) = each((60, 39.0 + 11.0 / F64(3).sqrt()), (90, 50.0), (135, 50.0), (180, 50.0))
+  blank = 78.0 + 20.0 * pi * F64(wanted) / 360.0
+  deduction = finished_bend(2.0, 10.0, wanted, angles).deduction else panic("it has two legs")
+  expect (2.0 * leg - deduction).is_near(blank, 1e-9)
+  expect finished_bend(2.0, 10.0, 181, angles).deduction is none
+}
