@@ -28,6 +28,10 @@ pub data Former { pipe: Length, outcome: Outcome }
 // `advice` is for the pipes that are refused.
 pub data Plan { fitting: Size, formers: List<Former>, advice: Advice }
 
+pub fn Plan.has_bends(self) -> Bool {
+  @formers.any(former => former.outcome is :allowed(found) and not found.bends.is_empty())
+}
+
 // The middle of the sheet keeps its length, so that's where the flat length is measured.
 fn finished_bend(
   thickness: F64,

@@ -29,3 +29,8 @@ pub fn surface_stretch(thickness: Length, pipe: Length) -> F64 {
 
 expect surface_stretch(1, 9) == 0.1
 expect surface_stretch(0.5, 49.5) == 0.01
+
+// Prints 12.500 as 12.5.
+pub fn short<D: Decimal>(number: D) -> Text { number.text().without_trailing_zeros() }
+
+expect short(Millimetres(100)) == "100" and short(Millimetres(12.5)) == "12.5"

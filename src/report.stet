@@ -1,0 +1,153 @@
+// Puts the workshop table, or the reason that there's none, into words.
+import unicode
+import ./agreement { Disagreement }
+import ./batch { Batch, TestBend }
+import ./formers
+import ./overbend { out_of_reach }
+import ./plan { Bend, Plan, Table }
+import ./units { Degrees, Length, short }
+
+const legend = """
+  Angles are turned from flat. Hold the sheet snug on the pipe at "bend to", and let go.
+  "could be" covers every metal that fits the tests. "flat length" is the sheet in the curve.
+  For a blank, add up the legs' outside lengths and subtract "deduct", so a negative one adds.
+  Measure legs to where their outer faces would meet, or past 90°, to the outside of the curve.
+  """
+
+// Joins words as "a, b and c".
+fn listed(words: [Text]) -> Text {
+  last = words.last() else return ""
+  if words.size == 1 { last } else { "{words[..words.size - 1].join(", ")} and {last}" }
+}
+
+fn millimetres(length: F64) -> Text {
+  digits = length.to_fixed(1)
+  if digits == "-0.0" { "0.0 mm" } else { "{digits} mm" }
+}
+
+fn range(bend: Bend) -> Text {
+  if bend.high == out_of_reach { return "{bend.low}° or more" }
+  if bend.low == bend.high { "{bend.low}°" } else { "{bend.low}-{bend.high}°" }
+}
+
+fn rows(bends: [Bend]) -> List<Text> {
+  var cells: List<List<Text>> = [["want", "bend to", "could be", "flat length", "deduct"]]
+  for bend in bends {
+    deduction = bend.deduction.map(millimetres) else "-"
+    flat_length = millimetres(bend.flat_length)
+    cells.push(["{bend.wanted}°", "{bend.bend_to}°", range(bend), flat_length, deduction])
+  }
+
+  unicode.format_table(cells, [:right, :right, :right, :right, :right]).lines().map(row => "{row}")
+}
+
+// Some metal's answer is further from the table's than two readings could differ, and no test on
+// this pipe got even halfway to the angle.
+fn needs_a_test(sheet: Batch, pipe: Length, bend: Bend) -> Bool {
+  doubt = max(bend.high - bend.bend_to, bend.bend_to - bend.low)
+  100 * doubt > 2 * sheet.tolerance.units
+    and not sheet.tests.any(
+      made => made.pipe == pipe and made.sprang_to * 2 >= Degrees(bend.wanted)
+    )
+}
+
+fn allowed_section(sheet: Batch, pipe: Length, found: Table) -> Text {
+  stretch = formers.stretch_percent(sheet.thickness, pipe)
+  var text = "{short(pipe)} mm pipe: stretches the surface {short(stretch)}%"
+
+  if found.bends.first() is some(bend) {
+    text.add(", and leaves an inside radius of {millimetres(bend.inside_radius)}")
+    for row in rows(found.bends) { text.add("\n  {row}") }
+  }
+
+  if not found.too_springy.is_empty() {
+    angles = listed(found.too_springy.map(angle => "{angle}°"))
+    text.add("\n  Likely too springy for {angles}, even with a full turn around this pipe.")
+  }
+
+  if found.bends.any(bend => needs_a_test(sheet, pipe, bend)) {
+    text.add("\n  The tests leave some doubt. Test this pipe near the angle that you want.")
+  }
+
+  text
+}
+
+fn suggestion(worked: Plan) -> Text {
+  match worked.advice {
+    :find_pipe(least) => "None of your pipes is large enough. It takes {short(least)} mm or more."
+    :use_pipe(pipe) => {
+      is_useless = worked.formers.any(former => {
+        former.pipe == pipe and former.outcome is :allowed(found) and found.bends.is_empty()
+      })
+
+      if is_useless {
+        "The {short(pipe)} mm pipe is within the limit, but the sheet is likely too springy for it."
+      } else {
+        "Use the {short(pipe)} mm pipe instead."
+      }
+    }
+  }
+}
+
+fn refused_section(sheet: Batch, pipe: Length, suggested: Str) -> Text {
+  stretch = formers.stretch_percent(sheet.thickness, pipe)
+  "{short(pipe)} mm pipe: REFUSED, as it would stretch the surface {short(stretch)}%"
+    + "\n  {suggested}"
+}
+
+pub fn workshop_table(sheet: Batch, worked: Plan) -> Text {
+  tests = sheet.tests.size.with_noun("test bend", "test bends")
+  fitting = worked.fitting.with_noun("possible metal", "possible metals")
+  var sections: List<Text> = [
+    "Sheet {short(sheet.thickness)} mm thick, with a stretch limit of {short(sheet.limit)}%"
+      + "\nFitted to {tests} within {short(sheet.tolerance)}°, which leaves {fitting}",
+  ]
+
+  suggested = suggestion(worked)
+  for former in worked.formers {
+    sections.push(match former.outcome {
+      :refused => refused_section(sheet, former.pipe, suggested)
+      :allowed(found) => allowed_section(sheet, former.pipe, found)
+    })
+  }
+
+  if worked.has_bends() { sections.push(legend) }
+  sections.join("\n\n") + "\n"
+}
+
+fn described(bend: TestBend) -> Text {
+  "line {bend.line} ({short(bend.pipe)} mm pipe, {short(bend.bent_to)}° sprang back to "
+    + "{short(bend.sprang_to)}°)"
+}
+
+pub fn contradictions(sheet: Batch, found: Disagreement) -> Text {
+  var text = "There's no table, because no metal fits all the test bends within "
+    + "{short(sheet.tolerance)}°.\n"
+
+  for suspect in found.suspects {
+    bend = sheet.tests[suspect.position]
+    (verdict, others): (Str, List<Size>) = match suspect.clash {
+      :impossible if bend.sprang_to > bend.bent_to => {
+        (
+          "ends more bent than it was held.\n  Count angles from flat, and not inside the corner.",
+          [],
+        )
+      }
+      :impossible => ("fits no likely metal.\n  Check its numbers, and the thickness.", [])
+      :with_each(tests) => ("contradicts:", tests)
+      :with_all(tests) => ("contradicts these taken together:", tests)
+    }
+
+    text.add("\nThe test on {described(bend)} {verdict}\n")
+    for other in others { text.add("  {described(sheet.tests[other])}\n") }
+  }
+
+  lines = listed(found.suspects.map(suspect => "line {sheet.tests[suspect.position].line}"))
+  if found.is_tied {
+    text.add("\nThere's no telling which is wrong. Repeat them, or add another test.\n")
+  } else if sheet.tests.size - found.suspects.size >= 2 {
+    text.add("\nThe other tests agree with each other, so repeat or remove {lines}.\n")
+  }
+
+  text
+}
