@@ -1,8 +1,10 @@
-// The command: reads a batch file, and prints its workshop table.
+// The command: reads a batch file, and prints its workshop table and writes its gauges.
 import cli
 import io
+import markup
 import system
 import ./batch
+import ./gauges
 import ./metals
 import ./plan
 import ./report
@@ -16,9 +18,12 @@ import ./report
 //   test 21.3 90 85      # the pipe, the angle bent to, and the angle after letting go
 //   angles 45 90 180     # optional: the angles that you want
 //   tolerance 1          # optional: how many degrees a test may be off
-data Options { file: cli.File? }
+data Options {
+  file: cli.File?,
+  gauges: cli.File?,  // also write printable gauges to this HTML file
+}
 
-Options is cli.Cli { file as "FILE" }
+Options is cli.Cli { file as "FILE", gauges as "-g --gauges" }
 
 table Exit    | code: u8 {
   no_table    | 1
@@ -46,17 +51,41 @@ fn print(text: Str) {
   }
 }
 
+fn save_gauges(file: cli.File, document: Html) {
+  io.save_or_print(file.path(), add => add(document.text())) catch e {
+    fail Stop { exit: :lost_output, message: "the gauges weren't written: {e}" }
+  }
+}
+
+fn refuse_overwriting_input(options: Options) {
+  (some(input), some(output)) = (options.file, options.gauges) else return
+  is_same = io.is_same_file(input.path(), output.path()) catch e {
+    fail Stop { exit: :bad_input, message: "{e}" }
+  }
+
+  if is_same {
+    fail Stop { exit: :bad_input, message: "the gauges would overwrite the batch file" }
+  }
+}
+
+// An earlier run's gauges may still be in the file, and mustn't be taken for this one's.
+fn no_table(options: Options, reason: Str) -> Stop {
+  consequence = if options.gauges is none { "" } else { ", so no gauges were written" }
+  Stop { exit: :no_table, message: "{reason}{consequence}" }
+}
+
 fn run(options: Options) {
   sheet = read_batch(options.file)
+  refuse_overwriting_input(options)
   worked = plan.make(sheet, metals.catalogue()) catch found {
     print(report.contradictions(sheet, found))
-    fail Stop { exit: :no_table, message: "the test bends need checking" }
+    fail no_table(options, "the test bends need checking")
   }
 
   print(report.workshop_table(sheet, worked))
-  if not worked.has_bends() {
-    fail Stop { exit: :no_table, message: "none of the bends can be made" }
-  }
+  if not worked.has_bends() { fail no_table(options, "none of the bends can be made") }
+
+  if options.gauges is some(file) { save_gauges(file, gauges.document(sheet, worked)) }
 }
 
 fn main() -> u8 {

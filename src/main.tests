@@ -1,5 +1,5 @@
 // These tests run the real main on a simulated machine.
-import server/scenarios { CommandResult, run_command, start_command }
+import server/scenarios { CommandResult, read_file, run_command, start_command }
 import ./units
 
 const drum: [u8] = embed "../examples/drum.txt"
@@ -107,6 +107,32 @@ test "another test is asked for only where it would help" with scenarios {
   with_tool(() => {
     result = run_command("", input: sheet_lines + more)
     expect result.exit_code == 0 and result.stdout.contains("leave some doubt") == is_asked
+  })
+}
+
+test "there's a gauge for each allowed pipe, and none for a refused one" with scenarios {
+  with_tool(() => {
+    expect run_command("drum --gauges g.html") == CommandResult { stdout: drum_table.utf8_lossy() }
+    document = read_file("g.html") else panic("the gauges are missing")
+    expect document.count("<svg") == 2 and document.count("class='bent'") == 8
+    expect document.contains("the 21.3 mm pipe") and document.contains("the 60.3 mm pipe")
+  })
+}
+
+test "with no table, there are no gauges" with scenarios {
+  input = each(sheet_lines + "test 20 90 95", "thickness 1\nstretch 5%\npipes 6\ntest 20 90 85")
+  with_tool(() => {
+    result = run_command("-g g.html", input: input)
+    expect result.exit_code == 1 and result.stderr.contains("no gauges were written")
+    expect read_file("g.html") is none
+  })
+}
+
+test "the gauges don't overwrite the batch file, and aren't lost silently" with scenarios {
+  with_tool(() => {
+    expect run_command("drum -g ./drum").exit_code == 2
+    expect read_file("drum") == drum.utf8_lossy()
+    expect run_command("drum -g missing/g.html").exit_code == 3
   })
 }
 

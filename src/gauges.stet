@@ -1,0 +1,108 @@
+// Draws gauges at full size, as an HTML file with one on each printed page. A gauge shows the end
+// of the pipe, the leg that's held still, and a line for where the other leg has to be bent to.
+import markup
+import ./batch { Batch }
+import ./plan { Bend, Plan }
+import ./units { Length, full_turn, short }
+
+// In millimetres. With its labels a gauge is 190 wide, which fits both A4 and Letter.
+const dial_radius = 72.0
+const largest_drawn_pipe: Length = 115
+
+// Lines that are closer than this many degrees would have their labels overlap.
+const least_gap = 5
+
+fn is_crowded(page: [Bend], bend: Bend) -> Bool {
+  page.any(other => {
+    gap = (other.bend_to - bend.bend_to).abs()
+    min(gap, full_turn - gap) < least_gap
+  })
+}
+
+// Puts each bend on the first page that has room for it.
+fn paginate(bends: [Bend]) -> List<List<Bend>> {
+  var pages = List<List<Bend>>()
+  for bend in bends {
+    if pages.find_where(page => not is_crowded(page, bend)) is some(at) {
+      pages[at].push(bend)
+    } else {
+      pages.push([bend])
+    }
+  }
+
+  pages
+}
+
+// The pipe's centre is the origin, and y points down.
+data Point { x: F64, y: F64 }
+
+// The point on the sheet's inner face that's `distance` past where it leaves the pipe. The sheet
+// comes in from the left, passes under the pipe, and is bent upward.
+fn on_leg(radius: F64, degrees: Int, distance: F64) -> Point {
+  turn = F64(degrees).to_radians()
+  Point {
+    x: radius * turn.sin() + distance * turn.cos(),
+    y: radius * turn.cos() - distance * turn.sin(),
+  }
+}
+
+fn mm(length: F64) -> Text { length.to_fixed(3) }
+
+fn line(class: Str, from: Point, to: Point) -> Html {
+  "<line class='{class}' x1='{mm(from.x)}' y1='{mm(from.y)}' x2='{mm(to.x)}' y2='{mm(to.y)}'/>\n"
+}
+
+fn bent_leg(radius: F64, length: F64, bend: Bend) -> Html {
+  // A label that points left is turned over, so that it isn't upside down.
+  (turn, anchor) = if 90 < bend.bend_to < 270 {
+    (180 - bend.bend_to, "end")
+  } else {
+    (-bend.bend_to, "start")
+  }
+
+  at = on_leg(radius, bend.bend_to, length + 1.5)
+  leg = line("bent", on_leg(radius, bend.bend_to, 0.0), on_leg(radius, bend.bend_to, length))
+  """
+    {leg}<text transform='translate({mm(at.x)} {mm(at.y)}) rotate({turn})' y='1.1'
+      text-anchor='{anchor}'><tspan font-weight='bold'>{bend.wanted}°</tspan> ({bend.bend_to}°)</text>
+
+    """
+}
+
+const with_pipe = "Centre the circle on the pipe's end, with the fixed leg along the grey line."
+const without_pipe = "This pipe is too large to draw, so set a sliding bevel from the grey line."
+
+fn gauge(thickness: Length, pipe: Length, bends: [Bend]) -> Html {
+  is_drawn = pipe <= largest_drawn_pipe
+  radius = if is_drawn { F64(pipe) / 2.0 } else { 0.0 }
+  length = (dial_radius * dial_radius - radius * radius).sqrt()
+  fixed = line("fixed", on_leg(radius, 0, -length), on_leg(radius, 0, 0.0))
+  legs = bends.map(bend => bent_leg(radius, length, bend))
+
+  """
+    <section>
+    <h1>{short(thickness)} mm sheet on the {short(pipe)} mm pipe</h1>
+    <p>{if is_drawn { with_pipe } else { without_pipe }}
+    Bend to the line for the <b>angle you want</b>, and let go. Its overbend is in brackets.</p>
+    <svg width='190mm' height='205mm' viewBox='-95 -95 190 205'>
+    {fixed}<circle r='{mm(radius)}'/>
+    <path d='M-2 0H2M0 -2V2'/>
+    {legs}<path d='M-50 99v3h100v-3'/>
+    <text y='107' text-anchor='middle'>Print at 100%. This bar should measure 100 mm.</text>
+    </svg>
+    </section>
+
+    """
+}
+
+const style: Html = embed "gauge_style.html"
+
+pub fn document(sheet: Batch, worked: Plan) -> Html {
+  var pages = List<Html>()
+  for former in worked.formers {
+    :allowed(found) = former.outcome else continue
+    for bends in paginate(found.bends) { pages.push(gauge(sheet.thickness, former.pipe, bends)) }
+  }
+
+  "<!doctype html>\n<meta charset='utf-8'>\n<title>Overbend gauges</title>\n{style}{pages}"
+}
