@@ -1,0 +1,26 @@
+#!/bin/sh
+# large.sh [PIPES TESTS] runs $PROGRAM on more than any workshop has.
+set -eu
+pipes=${1:-10}
+tests=${2:-1000}
+
+# Every angle on each pipe, with a tolerance so wide that all the metals stay in the search.
+{
+  printf 'thickness 1\nstretch 100%%\ntolerance 360\ntest 20 90 85\n'
+  seq -f 'pipes %g' 1 "$pipes"
+  seq -f 'angles %g' 1 360
+} > wide.txt
+"$PROGRAM" wide.txt --gauges gauges.html > out
+grep -q '66,560 possible metals' out
+[ "$(grep -c 'mm pipe: stretches' out)" = "$pipes" ]
+[ "$(grep -c '^ *[0-9]*° ' out)" = "$(grep -c "class='bent'" gauges.html)" ]
+
+# One stray among many tests.
+{
+  printf 'thickness 1\nstretch 10%%\npipes 20\ntest 20 90 70\n'
+  seq 2 "$tests" | sed 's/.*/test 20 90 85/'
+} > many.txt
+code=0
+"$PROGRAM" many.txt > out 2> err || code=$?
+[ "$code" = 1 ]
+grep -q 'repeat or remove line 4\.' out
