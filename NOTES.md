@@ -14,3 +14,17 @@
 5. Tests that contradict each other are named, and never averaged into a table. Tests that agree aren't accused.
 6. A blank cut by the table's lengths comes out the right size.
 7. A printed gauge has the same angles as the table.
+
+## Other rules that a user would notice
+- A bend that stretches the surface exactly to the limit is allowed. Stretch is printed rounded up to 0.1%.
+- The stretch limit has no default, and needs its % sign.
+- Lengths run from 0.001 mm to 100 m, and wanted angles from 1° to 360°. The tolerance is at least 0.5°, since the possible metals are too far apart for less.
+- Pipes and angles are sorted, and repeats are dropped. A test's pipe is in the table only if `pipes` lists it.
+- Tests agree if one metal ends within the tolerance of them all. When they don't, the ones outside a largest agreeing group are named, each with what it contradicts.
+- Of two overbends that are equally near, or two answers in the middle, the smaller is taken.
+- An angle is "likely too springy", and gets no row or gauge line, if most of the fitting metals need more than a full turn.
+- A pipe within the limit isn't recommended if the sheet is too springy to make any of the angles on it.
+- Another test is asked for when some metal's answer is over twice the tolerance from the table's, and no test on that pipe ended at half the wanted angle or more.
+- There's no "deduct" past 180°.
+- Gauge lines less than 5° apart go on separate pages. A pipe over 115 mm isn't drawn, and its lines meet at a point.
+- With no table, the gauges file is left as it was. It can't be the batch file that's named.
