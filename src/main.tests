@@ -110,6 +110,13 @@ test "another test is asked for only where it would help" with scenarios {
   })
 }
 
+test "a row that some metals can't reach says so" with scenarios {
+  with_tool(() => {
+    result = run_command("", input: sheet_lines + "pipes 150\ntest 20 90 80\nangles 90")
+    expect result.exit_code == 0 and result.stdout.contains("90°     173°  123° or more")
+  })
+}
+
 test "there's a gauge for each allowed pipe, and none for a refused one" with scenarios {
   with_tool(() => {
     expect run_command("drum --gauges g.html") == CommandResult { stdout: drum_table.utf8_lossy() }

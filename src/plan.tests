@@ -1,8 +1,6 @@
 import math { pi }
-import sim
-import ./batch { TestBend }
 import ./plain { Metal }
-import ./units { Degrees, Millimetres, Reading }
+import ./samples { measure, released }
 
 fn expect_plain_table(sheet: Batch, catalogue: [Family]) {
   candidates = plain.fitting(catalogue, sheet)
@@ -26,37 +24,9 @@ fn expect_plain_table(sheet: Batch, catalogue: [Family]) {
   }
 }
 
-// Where a sheet of this metal ends up.
-fn released(metal: Metal, thickness: Length, pipe: Length, bent_to: Int) -> F64 {
-  F64(bent_to * plain.kept(metal, plain.stretch(thickness, pipe))) / 65_536.0
-}
-
-// A test bend on a sheet of this metal, read to the nearest degree.
-fn measure(metal: Metal, thickness: Length, pipe: Length, bent_to: WholeAngle) -> TestBend {
-  reading = released(metal, thickness, pipe, bent_to).round().to_int() else panic("it's finite")
-  TestBend {
-    line: 1,
-    pipe,
-    bent_to: Reading(Degrees(bent_to)),
-    sprang_to: Reading(Degrees(reading)),
-  }
-}
-
-fn any_length(most_mm: Int) -> Length { Length(Millimetres.units(100 + Sim.below(1000 * most_mm))) }
-
 test "generated batches get the plain solver's table" (_seed: u16) {
   catalogue = metals.spread(5, 100)
-  metal = sim.one_of(plain.each_metal(catalogue))
-  thickness = any_length(3)
-  tests = List.filled_by(1 + Sim.below(3), _ => {
-    // Now and then, a test is made on the wrong sheet.
-    real = if Sim.below(8) == 0 { sim.one_of(plain.each_metal(catalogue)) } else { metal }
-    measure(real, thickness, any_length(100), 1 + Sim.below(360))
-  })
-
-  pipes = [any_length(10), any_length(100), any_length(1000)]
-  angles: List<WholeAngle> = [1 + Sim.below(360), 1 + Sim.below(90), 360]
-  expect_plain_table(Batch { thickness, limit: 15, tolerance: 1, pipes, angles, tests }, catalogue)
+  expect_plain_table(samples.any_batch(catalogue), catalogue)
 }
 
 test "so does a real batch, with the whole catalogue" {

@@ -1,0 +1,81 @@
+// These tests read the printed table back, as its user would.
+import ./metals
+import ./samples
+import ./units { WholeAngle }
+
+fn spanning(low: Int, bend_to: WholeAngle, high: Int) -> Bend {
+  Bend { wanted: 90, bend_to, low, high, inside_radius: 1.0, flat_length: 1.0, deduction: none }
+}
+
+test range {
+  spanning(94, 94, 94)    => "94°"
+  spanning(94, 94, 95)    => "94-95°"
+  spanning(151, 200, 360) => "151-360°"
+  spanning(151, 200, 361) => "151° or more"
+  spanning(360, 360, 361) => "360° or more"
+}
+
+test millimetres {
+  18.24 => "18.2 mm"
+  18.26 => "18.3 mm"
+  -3.2  => "-3.2 mm"
+  -0.04 => "0.0 mm"
+}
+
+// The least and the most that a cell such as 94-95° tells its reader to expect.
+fn read_range(cell: Str) -> (Int?, Int?) {
+  if cell.strip_suffix("° or more") is some(low) { return (low.to_int(), 361) }
+  (low, high) = cell.trim_suffix("°").cut('-')
+  (low.to_int(), (high else low).to_int())
+}
+
+fn is_printed_as(length: F64, cell: Str) -> Bool {
+  cell.strip_suffix(" mm")?.to_float() is some(printed) and (printed - length).abs() <= 0.050_001
+}
+
+fn expect_row(row: Str, bend: Bend) {
+  cells = row.split_text("  ").map(cell => cell.trim()).filter(cell => not cell.is_empty())
+  [wanted, bend_to, could_be, flat_length, deduction] = cells else panic("a row has five cells")
+  expect wanted == "{bend.wanted}°" and bend_to == "{bend.bend_to}°"
+  expect read_range(could_be) == (bend.low, bend.high)
+  expect is_printed_as(bend.flat_length, flat_length)
+  expect if bend.deduction is some(length) {
+    is_printed_as(length, deduction)
+  } else {
+    deduction == "-"
+  }
+}
+
+fn expect_section(section: Str, found: Table) {
+  printed = section.lines().filter(line => line.trim().get(0) is some(first) and first.is_digit())
+  expect printed.size == 1 + found.bends.size  // The heading starts with a number too.
+  for i, bend in found.bends { expect_row(printed[1 + i], bend) }
+
+  if found.bends.first() is some(bend) {
+    expect is_printed_as(bend.inside_radius, printed[0].cut_text("inside radius of ").1 else "")
+  }
+
+  missed = (section.cut_text("too springy for ").1 else "").cut_text(", even").0
+  expect missed.words().filter_map(word => word.trim_suffix(",").trim_suffix("°").to_int())
+    == found.too_springy.map(angle => Int(angle))
+}
+
+test "each pipe's section reads back as what was worked out for it" (_seed: u16) {
+  catalogue = metals.spread(5, 100)
+  sheet = samples.any_batch(catalogue)
+  worked = plan.make(sheet, catalogue) catch _ { return }
+  sections = workshop_table(sheet, worked).split_text("\n\n").list()
+  expect sections.size == 1 + sheet.pipes.size + Int(worked.has_bends())
+
+  for i, former in worked.formers {
+    section = sections[1 + i]
+    expect section.starts_with("{short(former.pipe)} mm pipe: ")
+    match former.outcome {
+      :refused => expect section.contains("REFUSED") and not section.contains("°")
+      :allowed(found) => {
+        expect not section.contains("REFUSED")
+        expect_section(section, found)
+      }
+    }
+  }
+}
