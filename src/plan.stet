@@ -58,7 +58,11 @@ fn finished_bend(
 
 fn table_for(fitting: [Family], sheet: Batch, pipe: Length) -> Table {
   shares = metals.kept_shares(fitting, units.surface_stretch(sheet.thickness, pipe))
-  middle_share = F64(overbend.summarize(shares).middle) / F64(whole)
+
+  // Lengths have to come from the same metal as the angles. Of two in the middle, that's the one
+  // that springs back less.
+  sprung = overbend.summarize(shares.map(kept => whole - kept))
+  middle_share = F64(whole - sprung.middle) / F64(whole)
   wrapped_radius = (F64(pipe) + F64(sheet.thickness)) / 2.0
 
   var bends = List<Bend>(), too_springy = List<WholeAngle>()

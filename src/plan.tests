@@ -83,3 +83,40 @@ test "lengths agree with a drawing" {
   expect (2.0 * leg - deduction).is_near(blank, 1e-9)
   expect finished_bend(2.0, 10.0, 181, angles).deduction is none
 }
+
+// The sheet in the curve is what lay on the pipe at "bend to", to within the angle's rounding.
+fn expect_lengths_match_angles(sheet: Batch, catalogue: [Family]) {
+  plan = make(sheet, catalogue) catch _ { return }
+  for former in plan.formers {
+    :allowed(found) = former.outcome else continue
+    per_degree = pi * (F64(former.pipe) + F64(sheet.thickness)) / 360.0
+    for bend in found.bends {
+      expect (bend.flat_length / per_degree - F64(bend.bend_to)).abs() <= 0.500_001
+
+      middle_radius = bend.inside_radius + F64(sheet.thickness) / 2.0
+      expect (middle_radius * pi * F64(bend.wanted) / 180.0).is_near(bend.flat_length, 1e-6)
+    }
+  }
+}
+
+test "a row's lengths are those of the bend that it gives" (_seed: u16) {
+  catalogue = metals.spread(5, 100)
+  expect_lengths_match_angles(samples.any_batch(catalogue), catalogue)
+}
+
+test "so they are when just two metals fit, which need 327 and 333 degrees" {
+  sheet = batch.parse("""
+    thickness 0.3
+    stretch 20%
+    tolerance 0.5
+    pipes 114
+    angles 90
+    test 12 360 308.96
+    test 33.7 90 62.07
+    test 60.3 270 143.62
+    test 6 270 247.15
+    """)
+
+  expect make(sheet, metals.catalogue()).fitting == 2
+  expect_lengths_match_angles(sheet, metals.catalogue())
+}
