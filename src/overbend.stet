@@ -18,6 +18,10 @@ inline fn search(kept: Kept, wanted: WholeAngle) -> i32 {
     every other in 0..=out_of_reach { miss(kept, result, wanted) <= miss(kept, other, wanted) }
   }
 
+  claim if result < out_of_reach {
+    every smaller in 0..result { miss(kept, result, wanted) < miss(kept, smaller, wanted) }
+  }
+
   claim if result == out_of_reach {
     kept == 0 or miss(kept, out_of_reach, wanted) < miss(kept, full_turn, wanted)
   }
@@ -46,23 +50,47 @@ pub simd fn search_all(shares: [Kept], wanted: WholeAngle) -> List<i32> {
 // `middle` is the median, or the lower of the two in the middle.
 pub data Summary { low: Int, middle: Int, high: Int }
 
+// All three are among the values. Fewer than half of the values are below the middle one, and no
+// more than half are above it.
+pub spec fn is_summary(low: Int, middle: Int, high: Int, values: [i32]) -> Bool {
+  (any value in values { value == low })
+    and (any value in values { value == middle })
+    and (any value in values { value == high })
+    and (every value in values { low <= value <= high })
+    and 2 * values.count(value => value < middle) < values.size
+    and 2 * values.count(value => value > middle) <= values.size
+}
+
 // Counting in the lanes, a few times over, is quicker than sorting.
 pub simd fn summarize(values: [i32]) -> Summary {
   require not values.is_empty()
+  claim is_summary(result.low, result.middle, result.high, values)
 
   var low = values[0], high = values[0]
-  for value in values {
+  for at, value in values {
+    invariant values.has(low) and values.has(high)
+    invariant every seen in values[..at] { low <= seen <= high }
+
     low = min(low, value)
     high = max(high, value)
   }
 
   var from = low, to = high
   while from < to {
+    invariant from <= to
+    invariant 2 * values.count(value => value < from) < values.size
+    invariant 2 * values.count(value => value > to) <= values.size
+
     guess = i32((Int(from) + Int(to)).floor_div(2))
     var at_most = 0
     for value in values { at_most += Int(value <= guess) }
+    prove at_most == values.count(value => value <= guess)
+    prove at_most == values.count(value => value < guess + 1)
+    prove at_most == values.size - values.count(value => value > guess)
     if 2 * at_most >= values.size { to = guess } else { from = guess + 1 }
   }
 
+  prove values.count(value => value < from) + values.count(value => value > from) < values.size
+  prove values.count(value => value == from) > 0
   Summary { low, middle: from, high }
 }
