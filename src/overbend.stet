@@ -12,7 +12,7 @@ spec fn miss(kept: Int, bent_to: Int, wanted: Int) -> Int {
 
 // The whole degree that springs back nearest to the wanted angle, or the smaller of two that tie.
 // It's a binary search with no branches, so that it can run in a lane.
-inline fn search(kept: Kept, wanted: WholeAngle) -> i32 {
+pub inline fn search(kept: Kept, wanted: WholeAngle) -> i32 {
   claim wanted <= result <= out_of_reach
   claim if result < out_of_reach {
     every other in 0..=out_of_reach { miss(kept, result, wanted) <= miss(kept, other, wanted) }
@@ -37,10 +37,16 @@ inline fn search(kept: Kept, wanted: WholeAngle) -> i32 {
   min(angle, out_of_reach)
 }
 
+// Each metal's answer, found one at a time.
+pub spec fn answers(shares: [Kept], wanted: WholeAngle) -> [i32] {
+  shares.map(kept => search(kept, wanted))
+}
+
 // Searches for one metal in each lane.
 pub simd fn search_all(shares: [Kept], wanted: WholeAngle) -> List<i32> {
   claim result.size == shares.size
   claim every i in 0..shares.size { result[i] == search(shares[i], wanted) }
+  claim result == answers(shares, wanted)
 
   var angles = List.filled(shares.size, i32(0))
   for i, kept in shares { angles[i] = search(kept, wanted) }
@@ -93,4 +99,19 @@ pub simd fn summarize(values: [i32]) -> Summary {
   prove values.count(value => value < from) + values.count(value => value > from) < values.size
   prove values.count(value => value == from) > 0
   Summary { low, middle: from, high }
+}
+
+// The middle value is above a mark exactly when most of the values are.
+pub proof fn middle_sides_with_most(summary: Summary, values: [i32], mark: Int) {
+  require is_summary(summary.low, summary.middle, summary.high, values)
+  claim (summary.middle > mark) == (2 * values.count(value => value > mark) > values.size)
+
+  prove if summary.middle > mark {
+    values.count(value => value > mark) + values.count(value => value < summary.middle)
+      >= values.size
+  }
+
+  prove if summary.middle <= mark {
+    values.count(value => value > mark) <= values.count(value => value > summary.middle)
+  }
 }

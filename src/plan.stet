@@ -3,9 +3,9 @@ import ./batch { Batch }
 import ./agreement
 import ./fit
 import ./formers { Advice, overstretches }
-import ./metals { Family, whole }
-import ./overbend { out_of_reach }
-import ./units { Length, WholeAngle }
+import ./metals { Family, Kept, whole }
+import ./overbend { answers, out_of_reach }
+import ./units { Length, WholeAngle, full_turn }
 
 // Lengths are in millimetres.
 pub data Bend {
@@ -56,8 +56,25 @@ fn finished_bend(
   }
 }
 
-fn table_for(fitting: [Family], sheet: Batch, pipe: Length) -> Table {
-  shares = metals.kept_shares(fitting, units.surface_stretch(sheet.thickness, pipe))
+// Most of the metals need more than a full turn.
+spec fn is_too_springy(shares: [Kept], wanted: WholeAngle) -> Bool {
+  2 * answers(shares, wanted).count(angle => angle > full_turn) > shares.size
+}
+
+// Each angle is either too springy or has a row, in order. A row's "bend to" is the middle one of
+// the metals' answers, and its range runs from the lowest to the highest.
+spec fn is_table_of(found: Table, shares: [Kept], angles: [WholeAngle]) -> Bool {
+  found.too_springy == angles.filter(wanted => is_too_springy(shares, wanted))
+    and found.bends.map(bend => bend.wanted)
+      == angles.filter(wanted => not is_too_springy(shares, wanted))
+    and every bend in found.bends {
+      overbend.is_summary(bend.low, bend.bend_to, bend.high, answers(shares, bend.wanted))
+    }
+}
+
+// `shares` has what each fitting metal keeps of a bend on this pipe.
+fn table_for(shares: [Kept], sheet: Batch, pipe: Length) -> Table {
+  claim is_table_of(result, shares, sheet.angles)
 
   // Lengths have to come from the same metal as the angles. Of two in the middle, that's the one
   // that springs back less.
@@ -68,6 +85,8 @@ fn table_for(fitting: [Family], sheet: Batch, pipe: Length) -> Table {
   var bends = List<Bend>(), too_springy = List<WholeAngle>()
   for wanted in sheet.angles {
     angles = overbend.summarize(overbend.search_all(shares, wanted))
+    proof overbend.middle_sides_with_most(angles, answers(shares, wanted), full_turn)
+    prove (angles.middle == out_of_reach) == is_too_springy(shares, wanted)
     if angles.middle == out_of_reach {
       too_springy.push(wanted)
     } else {
@@ -76,6 +95,19 @@ fn table_for(fitting: [Family], sheet: Batch, pipe: Length) -> Table {
   }
 
   Table { bends, too_springy }
+}
+
+fn outcome(fitting: [Family], sheet: Batch, pipe: Length) -> Outcome {
+  claim (result is :refused) == overstretches(sheet.thickness, sheet.limit, pipe.units)
+  claim if result is :allowed(found) {
+    shares = metals.kept_shares(fitting, units.surface_stretch(sheet.thickness, pipe))
+    is_table_of(found, shares, sheet.angles)
+  }
+
+  if not formers.is_allowed(sheet.thickness, sheet.limit, pipe) { return :refused }
+
+  shares = metals.kept_shares(fitting, units.surface_stretch(sheet.thickness, pipe))
+  :allowed(table_for(shares, sheet, pipe))
 }
 
 // Fails with an agreement.Disagreement if no metal in the catalogue explains all the tests.
@@ -97,13 +129,7 @@ pub fn make(sheet: Batch, catalogue: [Family]) -> Plan {
 
   Plan {
     fitting: common.count(),
-    formers: sheet.pipes.map(pipe => {
-      is_allowed = formers.is_allowed(sheet.thickness, sheet.limit, pipe)
-      Former {
-        pipe,
-        outcome: if is_allowed { :allowed(table_for(fitting, sheet, pipe)) } else { :refused },
-      }
-    }),
+    formers: sheet.pipes.map(pipe => { Former { pipe, outcome: outcome(fitting, sheet, pipe) } }),
     advice: formers.advice(sheet.thickness, sheet.limit, sheet.pipes),
   }
 }
