@@ -12,6 +12,15 @@
 // The metals that harden alike. They lie side by side in the lanes, and share their calls of `pow`.
 pub data Family { hardening: F64, strengths: List<F32> }
 
+pub data Metal { strength: F32, hardening: F64 }
+
+pub spec fn Family.members(self) -> [Metal] {
+  @strengths.map(strength => Metal { strength, hardening: @hardening })
+}
+
+// The families' metals, in order. The code keeps no such list, and knows a metal by its position.
+pub spec fn listed(families: [Family]) -> [Metal] { families.flat_map(family => family.members()) }
+
 // The share of a bend's angle that's left after the sheet is let go, out of `whole`.
 pub const whole = 65_536
 pub type Kept = i32 where 0 <= it <= whole
@@ -64,10 +73,33 @@ fn stack(hardening: F64, surface_stretch: F64) -> List<Layer> {
   })
 }
 
+// Adds up the layers' sets for one metal, with no lanes.
+spec fn total_set(strength: F32, sheet: [Layer]) -> F32 {
+  layer = sheet.last() else return 0.0
+  excess = layer.stretch - strength * layer.flow
+  set = if excess > 0.0 { excess } else { 0.0 }
+  total_set(strength, sheet[..sheet.size - 1]) + set * layer.leverage
+}
+
+spec fn kept_by(strength: F32, sheet: [Layer]) -> Kept {
+  i32(total_set(strength, sheet).to_int_clamped(0, whole))
+}
+
+// What a metal keeps of a bend when it's bent by itself.
+pub spec fn Metal.share(self, surface_stretch: F64) -> Kept {
+  opaque
+
+  kept_by(@strength, stack(@hardening, surface_stretch))
+}
+
 // Bends one metal in each lane, and lets it go.
 inline fn bend_row(strengths: [F32; lanes], sheet: [Layer]) -> [Kept; lanes] {
+  claim every k in 0..lanes { result[k] == kept_by(strengths[k], sheet) }
+
   var sums = [F32(0); lanes]
-  for layer in sheet {
+  for at, layer in sheet {
+    invariant every k in 0..lanes { identical(sums[k], total_set(strengths[k], sheet[..at])) }
+
     for k in 0..lanes {
       excess = layer.stretch - strengths[k] * layer.flow
       sums[k] += (if excess > 0.0 { excess } else { 0.0 }) * layer.leverage
@@ -81,6 +113,8 @@ inline fn bend_row(strengths: [F32; lanes], sheet: [Layer]) -> [Kept; lanes] {
 }
 
 simd fn bend_family(strengths: [F32], sheet: [Layer], edit kept: List<Kept>) {
+  claim kept == old kept + strengths.map(strength => kept_by(strength, sheet))
+
   for part in strengths.chunks(lanes) {
     var row = [F32(0); lanes]
     row[..part.size].copy_from(part)
@@ -91,8 +125,12 @@ simd fn bend_family(strengths: [F32], sheet: [Layer], edit kept: List<Kept>) {
 // Returns what each metal keeps of a bend, in order. The sheet has one curvature all along the
 // pipe, so the share is the same at every angle.
 pub fn kept_shares(families: [Family], surface_stretch: F64) -> List<Kept> {
+  claim result == listed(families).map(metal => metal.share(surface_stretch))
+
   var kept = List<Kept>()
-  for family in families {
+  for at, family in families {
+    invariant kept == listed(families[..at]).map(metal => metal.share(surface_stretch))
+
     bend_family(family.strengths, stack(family.hardening, surface_stretch), edit kept)
   }
 
