@@ -2,13 +2,25 @@
 // catalogue.
 import bitset { BitSet }
 import ./batch { TestBend }
-import ./metals { Family, Kept, whole }
+import ./metals { Family, Kept, Metal, listed, whole }
 import ./units { Length, Tolerance }
 
 const word_bits = 64
 
+// Bent as the test was, this metal ends within the tolerance of the reading.
+pub spec fn explains(
+  metal: Metal,
+  thickness: Length,
+  tolerance: Tolerance,
+  bend: TestBend,
+) -> Bool {
+  kept = metal.share(units.surface_stretch(thickness, bend.pipe))
+  (kept * bend.bent_to.units - whole * bend.sprang_to.units).abs() <= whole * tolerance.units
+}
+
 // The least and the most that a metal may keep, if it's to end within the tolerance of the reading.
 fn window(bend: TestBend, tolerance: Tolerance) -> (i32, i32) {
+  claim result.0 >= 0
   claim every kept: Kept {
     miss = kept * bend.bent_to.units - whole * bend.sprang_to.units
     (result.0 <= kept <= result.1) == (-whole * tolerance.units <= miss <= whole * tolerance.units)
@@ -21,18 +33,43 @@ fn window(bend: TestBend, tolerance: Tolerance) -> (i32, i32) {
   (i32(least.clamp(0, whole + 1)), i32(min(most, whole)))
 }
 
+// Sets a bit for each share that's in the window.
+inline fn word_within(shares: [Kept], least: i32, most: i32) -> u64 {
+  proved require least >= 0
+  require shares.size <= word_bits
+  claim every k in 0..word_bits {
+    has_bit(result, k) == (k < shares.size and least <= shares[k] <= most)
+  }
+
+  var row: [i32; word_bits] = [-1; word_bits]  // Spare lanes are below every window.
+  for k, kept in shares { row[k] = kept }
+
+  var word: u64 = 0
+  for k in 0..word_bits {
+    invariant every j in 0..word_bits { has_bit(word, j) == (j < k and least <= row[j] <= most) }
+
+    word |= if (least <= row[k]) & (row[k] <= most) { u64(1) << k } else { 0 }
+  }
+
+  word
+}
+
 simd fn within(shares: [Kept], least: i32, most: i32) -> BitSet {
+  proved require least >= 0
+  claim every at: Int {
+    result.has(at) == (0 <= at < shares.size and least <= shares[at] <= most)
+  }
+
   var words = List<u64>()
   for part in shares.chunks(word_bits) {
-    var row: [i32; word_bits] = [-1; word_bits]  // Spare lanes are below every window.
-    for k, kept in part { row[k] = kept }
-
-    var word: u64 = 0
-    for k in 0..word_bits {
-      word |= if (least <= row[k]) & (row[k] <= most) { u64(1) << k } else { 0 }
+    invariant _rest.remaining()
+      == shares[min(words.size * word_bits, shares.size)..].chunks(word_bits).remaining()
+    invariant every at in 0..words.size * word_bits {
+      has_bit(words[at / word_bits], at % word_bits)
+        == (at < shares.size and least <= shares[at] <= most)
     }
 
-    words.push(word)
+    words.push(word_within(part, least, most))
   }
 
   BitSet.of_words(words)
@@ -45,6 +82,11 @@ pub fn explaining(
   tolerance: Tolerance,
   bend: TestBend,
 ) -> BitSet {
+  claim every at: Int {
+    result.has(at)
+      == (listed(families).get(at) is some(metal) and explains(metal, thickness, tolerance, bend))
+  }
+
   (least, most) = window(bend, tolerance)
   within(metals.kept_shares(families, units.surface_stretch(thickness, bend.pipe)), least, most)
 }
