@@ -13,12 +13,25 @@ pub data Suspect { position: Size, clash: Clash }
 // then `is_tied` is true, and a suspect is no likelier to be wrong than what it contradicts.
 pub data Disagreement { suspects: List<Suspect>, is_tied: Bool }
 
+pub spec fn is_in_all(fits: [BitSet], metal: Int) -> Bool {
+  every fit in fits { fit.has(metal) }
+}
+
 // Returns the metals that explain every test, or fails with a Disagreement if there are none.
 pub fn common_metals(fits: [BitSet]) -> BitSet {
   require not fits.is_empty()
+  claim succeeds == any metal: Size { is_in_all(fits, metal) }
+  claim if succeeds {
+    every metal: Int { result.has(metal) == is_in_all(fits, metal) }
+  }
 
   var common = fits[0]
-  for fit in fits[1..] { common.retain_all(fit) }
+  for at in 1..fits.size {
+    invariant every metal: Int { common.has(metal) == is_in_all(fits[..at], metal) }
+
+    common.retain_all(fits[at])
+  }
+
   if common.is_empty() { fail disagreement(fits) }
   common
 }

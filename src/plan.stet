@@ -3,7 +3,7 @@ import ./batch { Batch }
 import ./agreement
 import ./fit
 import ./formers { Advice, overstretches }
-import ./metals { Family, Kept, whole }
+import ./metals { Family, Kept, listed, whole }
 import ./overbend { answers, out_of_reach }
 import ./units { Length, WholeAngle, full_turn }
 
@@ -110,8 +110,13 @@ fn outcome(fitting: [Family], sheet: Batch, pipe: Length) -> Outcome {
   :allowed(table_for(shares, sheet, pipe))
 }
 
+spec fn explains_all(metal: metals.Metal, sheet: Batch) -> Bool {
+  every bend in sheet.tests { fit.explains(metal, sheet.thickness, sheet.tolerance, bend) }
+}
+
 // Fails with an agreement.Disagreement if no metal in the catalogue explains all the tests.
 pub fn make(sheet: Batch, catalogue: [Family]) -> Plan {
+  claim succeeds == any metal in listed(catalogue) { explains_all(metal, sheet) }
   claim if succeeds { result.formers.map(former => former.pipe) == sheet.pipes }
   claim if succeeds {
     every former in result.formers {
@@ -124,6 +129,11 @@ pub fn make(sheet: Batch, catalogue: [Family]) -> Plan {
   }
 
   fits = sheet.tests.map(bend => fit.explaining(catalogue, sheet.thickness, sheet.tolerance, bend))
+  prove every at: Int {
+    agreement.is_in_all(fits, at)
+      == (listed(catalogue).get(at) is some(metal) and explains_all(metal, sheet))
+  }
+
   common = agreement.common_metals(fits)
   fitting = fit.select(catalogue, common)
 
