@@ -91,18 +91,42 @@ pub fn explaining(
   within(metals.kept_shares(families, units.surface_stretch(thickness, bend.pipe)), least, most)
 }
 
+// The metals whose positions are in the set, in order.
+pub spec fn picked(all: [Metal], chosen: BitSet) -> [Metal] {
+  last = all.last() else return []
+  before = all[..all.size - 1]
+  picked(before, chosen) + if is_chosen(chosen, before.size) { [last] } else { [] }
+}
+
+// This is `has` for a proof's positions, which needn't fit in 64 bits.
+pub spec fn is_chosen(chosen: BitSet, position: Int) -> Bool {
+  any at: Int { at == position and chosen.has(at) }
+}
+
 // Packs the chosen metals together, so that no lane is spent on the others.
 pub fn select(families: [Family], chosen: BitSet) -> List<Family> {
+  claim identical(listed(result), picked(listed(families), chosen))
+
   var selected = List<Family>(), first: Size = 0
-  for family in families {
+  for done, family in families {
+    invariant first == listed(families[..done]).size
+    invariant identical(listed(selected), picked(listed(families[..done]), chosen))
+
     var strengths = List<F32>()
-    end = first + family.strengths.size
-    chosen.each_in(first, end, at => strengths.push(family.strengths[at - first]))
+    for at, strength in family.strengths {
+      invariant identical(
+        listed(selected) + Family { hardening: family.hardening, strengths }.members(),
+        picked(listed(families[..done]) + family.members()[..at], chosen),
+      )
+
+      if chosen.has(first + at) { strengths.push(strength) }
+    }
+
     if not strengths.is_empty() {
       selected.push(Family { hardening: family.hardening, strengths })
     }
 
-    first = end
+    first += family.strengths.size
   }
 
   selected

@@ -21,6 +21,19 @@ pub spec fn Family.members(self) -> [Metal] {
 // The families' metals, in order. The code keeps no such list, and knows a metal by its position.
 pub spec fn listed(families: [Family]) -> [Metal] { families.flat_map(family => family.members()) }
 
+pub fn count(families: [Family]) -> Size {
+  claim result == listed(families).size
+
+  var total: Size = 0
+  for at, family in families {
+    invariant total == listed(families[..at]).size
+
+    total += family.strengths.size
+  }
+
+  total
+}
+
 // The share of a bend's angle that's left after the sheet is let go, out of `whole`.
 pub const whole = 65_536
 pub type Kept = i32 where 0 <= it <= whole

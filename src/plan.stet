@@ -1,4 +1,5 @@
 // Works out the workshop table: fits the tests, and then tries every angle on every pipe.
+import bitset { BitSet }
 import ./batch { Batch }
 import ./agreement
 import ./fit
@@ -114,19 +115,21 @@ spec fn explains_all(metal: metals.Metal, sheet: Batch) -> Bool {
   every bend in sheet.tests { fit.explains(metal, sheet.thickness, sheet.tolerance, bend) }
 }
 
-// Fails with an agreement.Disagreement if no metal in the catalogue explains all the tests.
-pub fn make(sheet: Batch, catalogue: [Family]) -> Plan {
-  claim succeeds == any metal in listed(catalogue) { explains_all(metal, sheet) }
-  claim if succeeds { result.formers.map(former => former.pipe) == sheet.pipes }
-  claim if succeeds {
-    every former in result.formers {
-      (former.outcome is :refused) == overstretches(sheet.thickness, sheet.limit, former.pipe.units)
-    }
-  }
+// The catalogue's metals that explain every test.
+spec fn fitting_metals(sheet: Batch, catalogue: [Family]) -> [metals.Metal] {
+  listed(catalogue).filter(metal => explains_all(metal, sheet))
+}
 
-  claim if succeeds {
-    result.advice == formers.advice(sheet.thickness, sheet.limit, sheet.pipes)
-  }
+proof fn picking_is_filtering(all: [metals.Metal], chosen: BitSet, sheet: Batch) {
+  require every at, metal in all { fit.is_chosen(chosen, at) == explains_all(metal, sheet) }
+  claim identical(fit.picked(all, chosen), all.filter(metal => explains_all(metal, sheet)))
+
+  if not all.is_empty() { picking_is_filtering(all[..all.size - 1], chosen, sheet) }
+}
+
+fn fit_tests(sheet: Batch, catalogue: [Family]) -> List<Family> {
+  claim succeeds == any metal in listed(catalogue) { explains_all(metal, sheet) }
+  claim if succeeds { identical(listed(result), fitting_metals(sheet, catalogue)) }
 
   fits = sheet.tests.map(bend => fit.explaining(catalogue, sheet.thickness, sheet.tolerance, bend))
   prove every at: Int {
@@ -135,10 +138,37 @@ pub fn make(sheet: Batch, catalogue: [Family]) -> Plan {
   }
 
   common = agreement.common_metals(fits)
-  fitting = fit.select(catalogue, common)
+  proof picking_is_filtering(listed(catalogue), common, sheet)
+  fit.select(catalogue, common)
+}
 
+// Fails with an agreement.Disagreement if no metal in the catalogue explains all the tests.
+pub fn make(sheet: Batch, catalogue: [Family]) -> Plan {
+  claim succeeds == any metal in listed(catalogue) { explains_all(metal, sheet) }
+  claim if succeeds { result.fitting == fitting_metals(sheet, catalogue).size }
+  claim if succeeds { result.formers.map(former => former.pipe) == sheet.pipes }
+  claim if succeeds {
+    every former in result.formers {
+      (former.outcome is :refused) == overstretches(sheet.thickness, sheet.limit, former.pipe.units)
+    }
+  }
+
+  // Each table is made from all the metals that explain every test, and from no others.
+  claim if succeeds {
+    every former in result.formers {
+      stretch = units.surface_stretch(sheet.thickness, former.pipe)
+      shares = fitting_metals(sheet, catalogue).map(metal => metal.share(stretch))
+      if former.outcome is :allowed(found) { is_table_of(found, shares, sheet.angles) }
+    }
+  }
+
+  claim if succeeds {
+    result.advice == formers.advice(sheet.thickness, sheet.limit, sheet.pipes)
+  }
+
+  fitting = fit_tests(sheet, catalogue)
   Plan {
-    fitting: common.count(),
+    fitting: metals.count(fitting),
     formers: sheet.pipes.map(pipe => { Former { pipe, outcome: outcome(fitting, sheet, pipe) } }),
     advice: formers.advice(sheet.thickness, sheet.limit, sheet.pipes),
   }
