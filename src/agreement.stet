@@ -17,6 +17,31 @@ pub spec fn is_in_all(fits: [BitSet], metal: Int) -> Bool {
   every fit in fits { fit.has(metal) }
 }
 
+// No metal explains both the suspect and what it's said to contradict.
+spec fn is_real(clash: Clash, suspect: BitSet, fits: [BitSet]) -> Bool {
+  every metal: Size {
+    if suspect.has(metal) {
+      match clash {
+        :impossible => false
+        :with_each(others) => not others.is_empty()
+          and every other in others { rules_out(fits, other, metal) }
+        :with_all(others) => any other in others { rules_out(fits, other, metal) }
+      }
+    }
+  }
+}
+
+spec fn rules_out(fits: [BitSet], position: Size, metal: Size) -> Bool {
+  fits.get(position) is some(fit) and not fit.has(metal)
+}
+
+// Some test is named, and none is accused falsely.
+spec fn is_fair(found: Disagreement, fits: [BitSet]) -> Bool {
+  not found.suspects.is_empty() and every suspect in found.suspects {
+    fits.get(suspect.position) is some(own) and is_real(suspect.clash, own, fits)
+  }
+}
+
 // Returns the metals that explain every test, or fails with a Disagreement if there are none.
 pub fn common_metals(fits: [BitSet]) -> BitSet {
   require not fits.is_empty()
@@ -24,6 +49,8 @@ pub fn common_metals(fits: [BitSet]) -> BitSet {
   claim if succeeds {
     every metal: Int { result.has(metal) == is_in_all(fits, metal) }
   }
+
+  claim if fails Disagreement(found) { is_fair(found, fits) }
 
   var common = fits[0]
   for at in 1..fits.size {
@@ -52,9 +79,16 @@ fn most_voted(fits: [BitSet]) -> List<Size> {
 fn positions(size: Size) -> List<Size> { List.filled_by(size, i => i) }
 
 fn disagreement(fits: [BitSet]) -> Disagreement {
+  proved require not fits.is_empty(), every metal: Size { not is_in_all(fits, metal) }
+  claim is_fair(result, fits)
+
   leaders = most_voted(fits)
   var agreeing = List<Size>(), others = List<Size>()
   for position, fit in fits {
+    invariant if others.is_empty() and position > 0 {
+      leaders.first() is some(leader) and is_in_all(fits[..position], leader)
+    }
+
     if leaders.first() is some(leader) and fit.has(leader) {
       agreeing.push(position)
     } else {
@@ -71,6 +105,8 @@ fn disagreement(fits: [BitSet]) -> Disagreement {
 }
 
 fn clash(suspect: BitSet, fits: [BitSet], agreeing: [Size]) -> Clash {
+  claim is_real(result, suspect, fits)
+
   if suspect.is_empty() { return :impossible }
 
   direct = agreeing.filter(position => not fits[position].has_any(suspect))
@@ -79,6 +115,12 @@ fn clash(suspect: BitSet, fits: [BitSet], agreeing: [Size]) -> Clash {
   // Each round adds tests until no metal is left. The last one added is needed, so it's kept.
   var needed = List<Size>(), left = suspect
   while not left.is_empty() {
+    invariant every metal: Size {
+      if suspect.has(metal) {
+        left.has(metal) or any other in needed { rules_out(fits, other, metal) }
+      }
+    }
+
     position = first_to_exhaust(copy left, fits, agreeing)
     needed.push(position)
     left.retain_all(fits[position])
