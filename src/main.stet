@@ -4,10 +4,12 @@ import io
 import markup
 import system
 import ./batch
+import ./formers { overstretches }
 import ./gauges
 import ./metals
 import ./plan
 import ./report
+import ./units { Length }
 
 // Learns a sheet's springiness from test bends, and prints how far to overbend it on each pipe.
 //
@@ -96,3 +98,31 @@ fn main() -> u8 {
 
   0
 }
+
+// The batch that was read lets its sheet be bent around this pipe.
+spec fn is_within_limit(pipe: Length) -> Bool {
+  last batch.parse returned sheet and not overstretches(sheet.thickness, sheet.limit, pipe.units)
+}
+
+// A pipe that overstretches the sheet gets no rows and no gauge, and no other pipe is refused.
+claim before report.allowed_section(_, pipe, _) { is_within_limit(pipe) }
+claim before gauges.gauge(_, pipe, _) { is_within_limit(pipe) }
+claim before report.refused_section(_, pipe, _) { not is_within_limit(pipe) }
+
+// Rows and gauge lines are only made under a pipe's heading.
+claim never uses report.rows except [report.allowed_section]
+claim never uses gauges.line except [gauges.gauge]
+
+// Apart from the help, nothing is printed or saved but a report or the gauges, just as they were
+// made.
+claim before print(text) {
+  (last report.workshop_table returned made and text == made)
+    or (last report.contradictions returned made and text == made)
+}
+
+claim before save_gauges(_, document) {
+  last gauges.document returned made and identical(document, made)
+}
+
+claim never uses Stdout except [print, save_gauges, cli.read, cli.report]
+claim never uses files except [files.read, save_gauges]

@@ -126,6 +126,28 @@ test "there's a gauge for each allowed pipe, and none for a refused one" with sc
   })
 }
 
+test "a pipe at the limit gets a row and a gauge, and one that's 0.001 mm less gets neither"
+    with scenarios {
+  (thickness, limit, under, at) =
+    each(("1", "5", "18.999", "19"), ("0.3", "7.5", "3.699", "3.7"), ("2.5", "50", "2.499", "2.5"))
+  input = "thickness {thickness}\nstretch {limit}%\npipes {at} {under}\nangles 90\n"
+
+  with_tool(() => {
+    // Even a test bend on the smaller pipe doesn't let it in.
+    result = run_command("-g g.html", input: input + "test {under} 90 87")
+    [_, refused, allowed, _] =
+      result.stdout.split_text("\n\n").list() else panic("it has two pipes")
+    expect refused.starts_with("{under} mm pipe: REFUSED") and not refused.contains("°")
+    expect refused.ends_with("Use the {at} mm pipe instead.")
+    expect allowed.starts_with("{at} mm pipe: stretches the surface {limit}%,")
+    expect allowed.contains("\n   90°")
+
+    document = read_file("g.html") else panic("the gauges are missing")
+    expect document.count("<svg") == 1
+    expect document.contains("<h1>{thickness} mm sheet on the {at} mm pipe</h1>")
+  })
+}
+
 test "with no table, there are no gauges" with scenarios {
   input = each(sheet_lines + "test 20 90 95", "thickness 1\nstretch 5%\npipes 6\ntest 20 90 85")
   with_tool(() => {
