@@ -19,10 +19,22 @@ fn is_crowded(page: [Bend], bend: Bend) -> Bool {
   })
 }
 
+spec fn count_of(bends: [Bend], wanted: Int, bend_to: Int) -> Int {
+  bends.count(bend => bend.wanted == wanted and bend.bend_to == bend_to)
+}
+
 // Puts each bend on the first page that has room for it.
 fn paginate(bends: [Bend]) -> List<List<Bend>> {
+  claim every wanted: Int, bend_to: Int {
+    result.sum(page => count_of(page, wanted, bend_to)) == count_of(bends, wanted, bend_to)
+  }
+
   var pages = List<List<Bend>>()
-  for bend in bends {
+  for done, bend in bends {
+    invariant every wanted: Int, bend_to: Int {
+      pages.sum(page => count_of(page, wanted, bend_to)) == count_of(bends[..done], wanted, bend_to)
+    }
+
     if pages.find_where(page => not is_crowded(page, bend)) is some(at) {
       pages[at].push(bend)
     } else {
@@ -98,6 +110,15 @@ fn gauge(thickness: Length, pipe: Length, bends: [Bend]) -> Html {
 const style: Html = embed "gauge_style.html"
 
 pub fn document(sheet: Batch, worked: Plan) -> Html {
+  // A gauge has only angles from its own pipe's table.
+  claim before gauge(_, pipe, bends) {
+    any former in worked.formers {
+      former.pipe == pipe
+        and former.outcome is :allowed(found)
+        and every bend in bends { count_of(found.bends, bend.wanted, bend.bend_to) > 0 }
+    }
+  }
+
   var pages = List<Html>()
   for former in worked.formers {
     :allowed(found) = former.outcome else continue

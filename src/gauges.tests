@@ -1,3 +1,6 @@
+import ./metals
+import ./report
+import ./samples
 import ./units { WholeAngle }
 
 fn bent(wanted: WholeAngle, bend_to: WholeAngle) -> Bend {
@@ -133,4 +136,34 @@ test "every bend is on one page, clear of its neighbours" (angles: [WholeAngle; 
 test "lines that have room share a page" {
   expect paginate([bent(45, 47), bent(50, 52), bent(51, 53), bent(90, 94)]).map(page => page.size)
     == [3, 1]
+}
+
+// The pipe, the wanted angle and the overbend of each row, as they're printed.
+fn printed_rows(printed: Str) -> List<(Text, Text, Text)> {
+  var rows = List<(Text, Text, Text)>(), pipe = ""
+  for text in printed.lines() {
+    match text.words().list() {
+      [diameter, "mm", "pipe:", ..] => pipe = diameter
+      [wanted, bend_to, ..] if wanted.ends_with("°") => rows.push((pipe, wanted, bend_to))
+      else => {}
+    }
+  }
+
+  rows
+}
+
+test "the gauges have one line for each printed row, however many pages it takes" (_seed: u16) {
+  catalogue = metals.spread(5, 100)
+  sheet = Batch { ..samples.any_batch(catalogue), angles: [20, 21, 22, 90, 91, 300] }
+  worked = plan.make(sheet, catalogue) catch _ { return }
+
+  var drawn = List<(Text, Text, Text)>()
+  for page in document(sheet, worked).text().split_text("<section>").list()[1..] {
+    pipe = between(page, "<h1>{short(sheet.thickness)} mm sheet on the ", " mm pipe")
+    for leg in page.split_text("class='bent'").list()[1..] {
+      drawn.push((pipe, between(leg, "'bold'>", "<"), between(leg, "</tspan> (", ")")))
+    }
+  }
+
+  expect drawn.sorted() == printed_rows(report.workshop_table(sheet, worked)).sorted()
 }

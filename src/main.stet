@@ -113,6 +113,20 @@ claim before report.refused_section(_, pipe, _) { not is_within_limit(pipe) }
 claim never uses report.rows except [report.allowed_section]
 claim never uses gauges.line except [gauges.gauge]
 
+// The plan is for the batch that was read, and tries the whole catalogue.
+claim before plan.make(sheet, catalogue) {
+  (last batch.parse returned read_sheet and sheet == read_sheet)
+    and (last metals.catalogue returned all and identical(catalogue, all))
+}
+
+spec fn was_planned(sheet: batch.Batch, worked: plan.Plan) -> Bool {
+  last plan.make(given, _) returned made and sheet == given and identical(worked, made)
+}
+
+// The table and the gauges both show that plan.
+claim before report.workshop_table(sheet, worked) { was_planned(sheet, worked) }
+claim before gauges.document(sheet, worked) { was_planned(sheet, worked) }
+
 // Apart from the help, nothing is printed or saved but a report or the gauges, just as they were
 // made.
 claim before print(text) {

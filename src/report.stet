@@ -96,6 +96,13 @@ fn refused_section(sheet: Batch, pipe: Length, suggested: Str) -> Text {
 }
 
 pub fn workshop_table(sheet: Batch, worked: Plan) -> Text {
+  // A pipe's section shows its own table.
+  claim before allowed_section(_, pipe, shown) {
+    any former in worked.formers {
+      former.pipe == pipe and former.outcome is :allowed(found) and identical(found, shown)
+    }
+  }
+
   tests = sheet.tests.size.with_noun("test bend", "test bends")
   fitting = worked.fitting.with_noun("possible metal", "possible metals")
   var sections: List<Text> = [
