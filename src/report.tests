@@ -1,5 +1,6 @@
 // These tests read the printed table back, as its user would.
 import ./metals
+import ./plain
 import ./samples
 import ./units { WholeAngle }
 
@@ -77,5 +78,49 @@ test "each pipe's section reads back as what was worked out for it" (_seed: u16)
         expect_section(section, found)
       }
     }
+  }
+}
+
+test "a refused pipe's section points to the smallest pipe that isn't refused" (_seed: u16) {
+  catalogue = metals.spread(5, 100)
+  sheet = samples.any_batch(catalogue)
+  worked = plan.make(sheet, catalogue) catch _ { return }
+  printed = workshop_table(sheet, worked)
+  smallest =
+    sheet.pipes.filter(pipe => printed.contains("\n{short(pipe)} mm pipe: stretches")).min()
+
+  for section in printed.split_text("\n\n").filter(text => text.contains("REFUSED")) {
+    expect section.lines()[1].contains(
+      if smallest is some(pipe) { "he {short(pipe)} mm pipe" } else { "None of your pipes" }
+    )
+  }
+}
+
+// The tests whose numbers are quoted in the text.
+fn quoted(sheet: Batch, text: Str) -> List<TestBend> {
+  sheet.tests.filter(bend => text.contains(described(bend)))
+}
+
+fn can_agree(catalogue: [metals.Family], sheet: Batch, tests: [TestBend]) -> Bool {
+  tests.is_empty() or not plain.fitting(catalogue, Batch { ..sheet, tests }).is_empty()
+}
+
+test "the plain solver bears out each contradiction that's printed" (_seed: u16) {
+  // The last test is made on a sheet of any thickness and metal.
+  catalogue = metals.spread(5, 100)
+  honest = samples.any_batch(catalogue)
+  stray = TestBend { ..samples.any_batch(catalogue).tests[0], line: 9 }
+  sheet = Batch { ..honest, tests: honest.tests + [stray] }
+
+  _ = plan.make(sheet, catalogue) catch found {
+    var cleared = copy sheet.tests
+    for paragraph in contradictions(sheet, found).split_text("\n\n") {
+      [suspect] = quoted(sheet, paragraph.cut('\n').0) else continue
+      expect not can_agree(catalogue, sheet, quoted(sheet, paragraph))
+      expect can_agree(catalogue, sheet, [suspect]) == paragraph.contains("contradicts")
+      cleared.retain(bend => bend != suspect)
+    }
+
+    expect can_agree(catalogue, sheet, cleared)
   }
 }

@@ -27,10 +27,10 @@ fn any_length(most_mm: Int) -> Length { Length(Millimetres.units(100 + Sim.below
 pub fn any_batch(catalogue: [Family]) -> Batch {
   metal = sim.one_of(plain.each_metal(catalogue))
   thickness = any_length(3)
-  tests = List.filled_by(1 + Sim.below(3), _ => {
+  tests = List.filled_by(1 + Sim.below(3), i => {
     // Now and then, a test is made on the wrong sheet.
     real = if Sim.below(8) == 0 { sim.one_of(plain.each_metal(catalogue)) } else { metal }
-    measure(real, thickness, any_length(100), 1 + Sim.below(360))
+    TestBend { ..measure(real, thickness, any_length(100), 1 + Sim.below(360)), line: 4 + i }
   })
 
   pipes = [any_length(10), any_length(100), any_length(1000)]
