@@ -6,7 +6,7 @@ import ./units { WholeAngle, full_turn }
 pub const out_of_reach = full_turn + 1
 
 // How far from the wanted angle a metal ends up, in 65,536ths of a degree.
-spec fn miss(kept: Int, bent_to: Int, wanted: Int) -> Int {
+pub spec fn miss(kept: Int, bent_to: Int, wanted: Int) -> Int {
   (bent_to * kept - wanted * whole).abs()
 }
 
@@ -22,6 +22,7 @@ pub inline fn search(kept: Kept, wanted: WholeAngle) -> i32 {
     every smaller in 0..result { miss(kept, result, wanted) < miss(kept, smaller, wanted) }
   }
 
+  claim if result < out_of_reach { 2 * miss(kept, result, wanted) <= whole }
   claim if result == out_of_reach {
     kept == 0 or miss(kept, out_of_reach, wanted) < miss(kept, full_turn, wanted)
   }

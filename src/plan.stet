@@ -73,9 +73,17 @@ spec fn is_table_of(found: Table, shares: [Kept], angles: [WholeAngle]) -> Bool 
     }
 }
 
+// Bent to any row's angle, some one of the metals ends within half a degree of what was wanted.
+spec fn is_on_target(found: Table, shares: [Kept]) -> Bool {
+  every bend in found.bends {
+    any kept in shares { 2 * overbend.miss(kept, bend.bend_to, bend.wanted) <= whole }
+  }
+}
+
 // `shares` has what each fitting metal keeps of a bend on this pipe.
 fn table_for(shares: [Kept], sheet: Batch, pipe: Length) -> Table {
   claim is_table_of(result, shares, sheet.angles)
+  claim is_on_target(result, shares)
 
   // Lengths have to come from the same metal as the angles. Of two in the middle, that's the one
   // that springs back less.
@@ -102,7 +110,7 @@ fn outcome(fitting: [Family], sheet: Batch, pipe: Length) -> Outcome {
   claim (result is :refused) == overstretches(sheet.thickness, sheet.limit, pipe.units)
   claim if result is :allowed(found) {
     shares = metals.kept_shares(fitting, units.surface_stretch(sheet.thickness, pipe))
-    is_table_of(found, shares, sheet.angles)
+    is_table_of(found, shares, sheet.angles) and is_on_target(found, shares)
   }
 
   if not formers.is_allowed(sheet.thickness, sheet.limit, pipe) { return :refused }
@@ -158,7 +166,9 @@ pub fn make(sheet: Batch, catalogue: [Family]) -> Plan {
     every former in result.formers {
       stretch = units.surface_stretch(sheet.thickness, former.pipe)
       shares = fitting_metals(sheet, catalogue).map(metal => metal.share(stretch))
-      if former.outcome is :allowed(found) { is_table_of(found, shares, sheet.angles) }
+      if former.outcome is :allowed(found) {
+        is_table_of(found, shares, sheet.angles) and is_on_target(found, shares)
+      }
     }
   }
 
