@@ -84,6 +84,19 @@ test "lengths agree with a drawing" {
   expect finished_bend(2.0, 10.0, 181, angles).deduction is none
 }
 
+test "at every angle up to a U, the legs less the deduction make up the blank" {
+  for wanted in 1..=180 {
+    // The outer face runs level for 39, curves up at a radius of 11, and runs on for 39 more.
+    turn = F64(wanted).to_radians()
+    (across, up) = (11.0 * turn.sin(), 11.0 - 11.0 * turn.cos())
+    leg = 39.0 + if wanted <= 90 { across - up / turn.tan() } else { 11.0 }
+
+    bend = finished_bend(2.0, 10.0, wanted, overbend.Summary { low: 1, middle: 1, high: 1 })
+    deduction = bend.deduction else panic("it has two legs")
+    expect (2.0 * leg - deduction).is_near(78.0 + 10.0 * turn, 1e-9)
+  }
+}
+
 // The sheet in the curve is what lay on the pipe at "bend to", to within the angle's rounding.
 fn expect_lengths_match_angles(sheet: Batch, catalogue: [Family]) {
   plan = make(sheet, catalogue) catch _ { return }
