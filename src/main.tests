@@ -52,6 +52,17 @@ test "a stray test is named, and there's no table" with scenarios {
   })
 }
 
+test "every stray is to be repeated, if two or more other tests agree" with scenarios {
+  (tests, ending) = each(
+    ("test 20 90 75\ntest 20 90 85\ntest 20 90 65\ntest 20 90 85", "remove line 4 and line 6.\n"),
+    ("test 20 90 85\ntest 900 90 90", "Check its numbers, and the thickness.\n"),
+  )
+
+  with_tool(() => {
+    expect run_command("", input: sheet_lines + tests).stdout.ends_with(ending)
+  })
+}
+
 test "each kind of contradiction has its own words" with scenarios {
   (tests, words) = each(
     ("test 20 90 80\ntest 20 90 85", "no telling which is wrong"),
@@ -93,6 +104,16 @@ test "a pipe that can't make any of the bends isn't recommended" with scenarios 
     expect result.exit_code == 1
     expect result.stdout.contains("The 2000 mm pipe is within the limit, but")
     expect result.stdout.contains("Likely too springy for 45° and 90°")
+  })
+}
+
+test "a pipe that can make only some of them is recommended, and gets its gauge" with scenarios {
+  with_tool(() => {
+    result =
+      run_command("-g g.html", input: sheet_lines + "pipes 2000\ntest 20 90 80\nangles 90 360")
+    expect result.exit_code == 0 and result.stdout.contains("Use the 20 mm pipe instead.")
+    expect result.stdout.contains("too springy for 360°,")
+    expect read_file("g.html")?.count("class='bent'") == 1
   })
 }
 

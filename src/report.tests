@@ -23,6 +23,18 @@ test millimetres {
   -0.04 => "0.0 mm"
 }
 
+test "another test is asked for just past twice the tolerance, on either side" {
+  (low, high, ended_at, is_asked) = each(
+    (98, 102, "44.99", false),
+    (97, 100, "44.99", true),
+    (100, 103, "44.99", true),
+    (97, 103, "45", false),  // half of the wanted angle
+  )
+
+  sheet = batch.parse("thickness 1\nstretch 5%\npipes 20\ntest 20 50 {ended_at}")
+  expect needs_a_test(sheet, 20, spanning(low, 100, high)) == is_asked
+}
+
 // The least and the most that a cell such as 94-95° tells its reader to expect.
 fn read_range(cell: Str) -> (Int?, Int?) {
   if cell.strip_suffix("° or more") is some(low) { return (low.to_int(), 361) }
