@@ -167,3 +167,14 @@ test "the gauges have one line for each printed row, however many pages it takes
 
   expect drawn.sorted() == printed_rows(report.workshop_table(sheet, worked)).sorted()
 }
+
+test "the file has the style that draws its lines, and the encoding of its degree signs" {
+  sheet = batch.parse("thickness 1\nstretch 5%\npipes 20\ntest 20 90 85")
+  head = document(sheet, plan.make(sheet, metals.spread(5, 100))).text().cut_text("<section>").0
+  expect head.contains(style.text()) and head.contains("<meta charset='utf-8'>")
+}
+
+test "only a gauge with no circle asks for a sliding bevel" {
+  expect gauge(1, 115, []).text().contains("Centre the circle")
+  expect gauge(1, 115.001, []).text().contains("sliding bevel")
+}
