@@ -21,7 +21,7 @@
 - Lengths run from 0.001 mm to 100 m, and wanted angles from 1° to 360°. The tolerance is at least 0.5°, since the possible metals are too far apart for less.
 - Pipes and angles are sorted, and repeats are dropped. A test's pipe is in the table only if `pipes` lists it.
 - Tests agree if one metal ends within the tolerance of them all. When they don't, the ones outside a largest agreeing group are named, each with what it contradicts.
-- Of two overbends that are equally near, or two answers in the middle, the smaller is taken.
+- A row's lengths come from the same metal as its "bend to".
 - An angle is "likely too springy", and gets no row or gauge line, if most of the fitting metals need more than a full turn.
 - A pipe within the limit isn't recommended if the sheet is too springy to make any of the angles on it.
 - Another test is asked for when some metal's answer is over twice the tolerance from the table's, and no test on that pipe ended at half the wanted angle or more.

@@ -51,20 +51,42 @@ follows it round, and that its middle keeps its length. It knows nothing of grai
 meeting past 180°. It hasn't been compared with real sheet, so try one bend before you cut a batch.
 
 ## What's proved, and what's tested
-Proved, for every input:
-- In a table, a pipe is refused exactly when it would stretch the surface past the limit.
-- The pipe that's picked to suggest is your smallest within the limit. If you have none, the
-  diameter that's worked out is within the limit, and 0.1 mm less wouldn't be.
-- Given the share of a bend that a metal keeps, its lane finds the whole degree that ends nearest to
-  the wanted angle. That's never less than the wanted angle, and the lane gives up only if even a
-  full turn falls short.
+Each of these is proved for every batch, and is followed by where its proof stops.
+- **The stretch limit.** A pipe is refused exactly when it would stretch the surface past the limit.
+  No run makes rows or a gauge for such a pipe, or a refusal for any other. The words that name the
+  pipe are only tested.
+- **The suggested pipe** is your smallest within the limit. If you have none, the diameter that's
+  worked out is within the limit, and 0.1 mm less wouldn't be. Printing it is only tested.
+- **The fit.** A table is made from all the possible metals that end within the tolerance of every
+  test, and from no others. Each lane adds up its metal's layers as if it were bent alone. The
+  stretch and stress that the layers are given, and the choice of possible metals, are only tested.
+- **Contradictions.** Your tests get past the check exactly when one possible metal explains them
+  all. Otherwise at least one test is picked out, and no possible metal explains both it and what
+  it's said to contradict. It's only tested that as few as possible are picked, that a tie is
+  noticed, and that the right lines are quoted.
+- **The angles.** A metal's answer is the whole degree that ends nearest to the wanted angle, or the
+  smaller of two that tie. It's never less than the wanted angle, and the search gives up only if
+  even a full turn falls short. "bend to" is the middle answer, or the smaller of the middle two,
+  and "could be" runs from the lowest to the highest. An angle is left out exactly when the search
+  gives up on most of the metals. At least one fitting metal ends within half a degree of each
+  row's angle. Printing the rows is only tested.
+- **The gauges.** The table and the gauges are made from the same results, a gauge is given only
+  angles from its own pipe's table, and splitting them into pages loses and repeats none. That
+  every page is drawn, and how it looks, is only tested.
 
-Only tested:
+The proofs start from the batch as it was read. They don't show that the program finishes: the
+indexes and sums that aren't proved safe are checked at run time, and a bad one would stop it.
+
+The tests cover the rest:
 - The layers give exactly a plain solver's shares, and agree with Gardiner's springback formula and
   with the integral over a solid sheet.
 - The metals that fit, and the table's angles and ranges, are exactly a plain solver's
   (src/plain.tests). The built program's angles also match a second solver (test/reference.py).
 - Simulated sheets of six common metals end within 1.5° of the wanted angle, on pipes between the
-  two that they were tested on.
-- The tests that are named as contradictory, against a search of every group of tests.
-- Reading the file, the flat lengths, the gauges and all the printed words.
+  two that they were tested on. A metal between the possible ones isn't called contradictory.
+- The tests that are named as contradictory are compared with a search of every group of tests.
+- A flat length is what lay on the pipe at "bend to", and each deduction agrees with a drawing.
+- The printed rows, ranges, suggestions and contradictions are read back, on generated batches.
+- The gauges have one line for each printed row, at its angle. Their markup is at full size, with a
+  100 mm bar, and fits A4 and Letter. No test uses a browser or a printer, so measure the bar.
+- A batch file is read exactly, and a bad line is named.
