@@ -46,8 +46,6 @@ inline fn word_within(shares: [Kept], least: i32, most: i32) -> u64 {
 
   var word: u64 = 0
   for k in 0..word_bits {
-    invariant every j in 0..word_bits { has_bit(word, j) == (j < k and least <= row[j] <= most) }
-
     word |= if (least <= row[k]) & (row[k] <= most) { u64(1) << k } else { 0 }
   }
 

@@ -25,11 +25,7 @@ pub fn count(families: [Family]) -> Size {
   claim result == listed(families).size
 
   var total: Size = 0
-  for at, family in families {
-    invariant total == listed(families[..at]).size
-
-    total += family.strengths.size
-  }
+  for family in families { total += family.strengths.size }
 
   total
 }

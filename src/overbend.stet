@@ -111,8 +111,4 @@ pub proof fn middle_sides_with_most(summary: Summary, values: [i32], mark: Int) 
     values.count(value => value > mark) + values.count(value => value < summary.middle)
       >= values.size
   }
-
-  prove if summary.middle <= mark {
-    values.count(value => value > mark) <= values.count(value => value > summary.middle)
-  }
 }

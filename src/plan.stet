@@ -94,7 +94,11 @@ fn table_for(shares: [Kept], sheet: Batch, pipe: Length) -> Table {
   var bends = List<Bend>(), too_springy = List<WholeAngle>()
   for wanted in sheet.angles {
     angles = overbend.summarize(overbend.search_all(shares, wanted))
+
+    // The code looks at the middle answer, where the claim counts the metals.
     proof overbend.middle_sides_with_most(angles, answers(shares, wanted), full_turn)
+
+    // So the two leave out the same angles.
     prove (angles.middle == out_of_reach) == is_too_springy(shares, wanted)
     if angles.middle == out_of_reach {
       too_springy.push(wanted)
