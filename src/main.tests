@@ -78,6 +78,18 @@ test "each kind of contradiction has its own words" with scenarios {
   })
 }
 
+test "readings on either side of one angle agree, if each is within the tolerance" with scenarios {
+  tests = each(
+    "test 20 90 84\ntest 20 90 85\ntest 20 90 86",
+    "test 20 90 85\ntest 20 180 173",
+    "test 20 90 85\ntest 20 90 86\ntolerance 0.5",
+  )
+
+  with_tool(() => {
+    expect run_command("", input: sheet_lines + tests).exit_code == 0
+  })
+}
+
 test "a wider tolerance lets rough tests agree" with scenarios {
   with_tool(() => {
     result = run_command("", input: sheet_lines + "test 20 90 80\ntest 20 90 85\ntolerance 3")
