@@ -1,5 +1,7 @@
+import sim
 import ./plain
-import ./units { Degrees, Reading }
+import ./samples
+import ./units { Degrees, Millimetres, Reading }
 
 fn expect_plain_fit(families: [Family], thickness: Length, tolerance: Tolerance, bend: TestBend) {
   chosen = select(families, explaining(families, thickness, tolerance, bend))
@@ -48,6 +50,42 @@ test "a metal between the catalogue's is explained from readings to the nearest 
     ends_at = F64(bent_to) * F64(plain.kept(metal, plain.stretch(0.9, pipe))) / 65_536.0
     sprang_to = Reading(Degrees(ends_at.round().to_int() else panic("an angle is finite")))
     common.retain_all(explaining(families, 0.9, 1, TestBend { line: 1, pipe, bent_to, sprang_to }))
+  }
+
+  expect not common.is_empty()
+}
+
+// The lowest and the highest reading that are within `error` of the true angle.
+fn furthest_readings(angle: F64, error: F64) -> List<Reading> {
+  [(100.0 * (angle - error)).ceil(), (100.0 * (angle + error)).floor()].map(
+    hundredths => Reading(Degrees.units(hundredths.to_int_clamped(0, 36_000)))
+  )
+}
+
+// A metal that explains the furthest readings explains all those between them too.
+test "one sheet's tests agree, wherever in the tolerance their readings fall" (a: u16, b: u16) {
+  set_time_limit(120s)
+  metal = plain.Metal {
+    strength: F32(0.0006 * F64(45).pow(F64(a % 1000) / 999.0)),
+    hardening: 0.5 * F64(b % 1000) / 999.0,
+  }
+
+  thickness = Length(Millimetres.units(300 + Sim.below(2700)))
+  tolerance = Tolerance(Degrees.units(sim.one_of([50, 100, 400])))
+  families = metals.catalogue()
+  var common = BitSet.new().complement(metals.count(families))
+  for _ in 0..3 {
+    (pipe, bent_to) = (Length(Millimetres(4 + Sim.below(200))), 1 + Sim.below(360))
+    ends_at = samples.released(metal, thickness, pipe, bent_to)
+
+    // As README.md says, 1% of any springback past 20 degrees comes out of the tolerance.
+    error = F64(tolerance) - max(F64(bent_to) - ends_at - 20.0, 0.0) / 100.0
+    if error < 0.0 { continue }
+
+    for sprang_to in furthest_readings(ends_at, error) {
+      bend = TestBend { line: 1, pipe, bent_to: Reading(Degrees(bent_to)), sprang_to }
+      common.retain_all(explaining(families, thickness, tolerance, bend))
+    }
   }
 
   expect not common.is_empty()
