@@ -2,6 +2,7 @@
 
 ## Open questions about the spec
 - **Should contradictory tests still give a table?** The spec only says that they're pointed out. A table from a misread test wastes sheet, so none is printed until they agree.
+- **Is 0.2° the right allowance for the gaps between the possible metals?** With it, honest tests can still be accused if they spring back over 20° and are off by nearly the whole tolerance. A wider one would let some real contradictions pass.
 - **When does a larger former "fit"?** Here it fits if it's one of the user's pipes and keeps the surface within the limit. The smallest such pipe is suggested.
 - **May a test bend go past the stretch limit?** It has already been made, so it's learned from. Its pipe is still refused in the table.
 - **Are inches needed?** The spec names no unit. All lengths are millimetres.
@@ -20,7 +21,7 @@
 - The stretch limit has no default, and needs its % sign.
 - Lengths run from 0.001 mm to 100 m, and wanted angles from 1° to 360°. The tolerance is at least 0.5°, since the possible metals are too far apart for less.
 - Pipes and angles are sorted, and repeats are dropped. A test's pipe is in the table only if `pipes` lists it.
-- Tests agree if one metal ends within the tolerance of them all. When they don't, the ones outside a largest agreeing group are named, each with what it contradicts.
+- Tests agree if one metal explains them all. When they don't, the ones outside a largest agreeing group are named, each with what it contradicts.
 - A row's lengths come from the same metal as its "bend to".
 - An angle is "likely too springy", and gets no row or gauge line, if most of the fitting metals need more than a full turn.
 - A pipe within the limit isn't recommended if the sheet is too springy to make any of the angles on it.

@@ -46,6 +46,10 @@ of thin layers in one SIMD lane (src/metals.stet). The lanes repeat your tests, 
 the overbends of the metals that matched. The example takes about a millisecond. All 360 angles on
 100 pipes, with no metal ruled out, take under 4 seconds.
 
+Your sheet lies somewhere between the possible metals, so one of them *explains* a test if it ends
+within the tolerance and another 0.2°. That covers the gaps for a springback of up to 20°. Beyond
+that, allow 1% of the further springback in your tolerance.
+
 The model assumes that the sheet lies snug on the pipe with its legs straight, as when a block
 follows it round, and that its middle keeps its length. It knows nothing of grain, or of long legs
 meeting past 180°. It hasn't been compared with real sheet, so try one bend before you cut a batch.
@@ -57,13 +61,14 @@ Each of these is proved for every batch, and is followed by where its proof stop
   pipe are only tested.
 - **The suggested pipe** is your smallest within the limit. If you have none, the diameter that's
   worked out is within the limit, and 0.1 mm less wouldn't be. Printing it is only tested.
-- **The fit.** A table is made from all the possible metals that end within the tolerance of every
-  test, and from no others. Each lane adds up its metal's layers as if it were bent alone. The
-  stretch and stress that the layers are given, and the choice of possible metals, are only tested.
+- **The fit.** A table is made from all the possible metals that explain every test, and from no
+  others. Each lane adds up its metal's layers as if it were bent alone. The stretch and stress that
+  the layers are given, and the choice of possible metals, are only tested.
 - **Contradictions.** Your tests get past the check exactly when one possible metal explains them
   all. Otherwise at least one test is picked out, and no possible metal explains both it and what
-  it's said to contradict. It's only tested that as few as possible are picked, that a tie is
-  noticed, and that the right lines are quoted.
+  it's said to contradict. No metal explains two readings of the same bend that differ by twice the
+  tolerance and another half degree. It's only tested that as few as possible are picked, that a tie
+  is noticed, and that the right lines are quoted.
 - **The angles.** A metal's answer is the whole degree that ends nearest to the wanted angle, or the
   smaller of two that tie. It's never less than the wanted angle, and the search gives up only if
   even a full turn falls short. "bend to" is the middle answer, or the smaller of the middle two,
@@ -83,7 +88,9 @@ The tests cover the rest:
 - The metals that fit, and the table's angles and ranges, are exactly a plain solver's
   (src/plain.tests). The built program's angles also match a second solver (test/reference.py).
 - Simulated sheets of six common metals end within 1.5° of the wanted angle, on pipes between the
-  two that they were tested on. A metal between the possible ones isn't called contradictory.
+  two that they were tested on.
+- A metal between the possible ones isn't called contradictory, even if its readings are as far off
+  as the tolerance allows, less 1% of any springback past 20°.
 - The tests that are named as contradictory are compared with a search of every group of tests.
 - A flat length is what lay on the pipe at "bend to", and each deduction agrees with a drawing.
 - The printed rows, ranges, suggestions and contradictions are read back, on generated batches.

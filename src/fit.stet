@@ -3,11 +3,16 @@
 import bitset { BitSet }
 import ./batch { TestBend }
 import ./metals { Family, Kept, Metal, listed, whole }
-import ./units { Length, Tolerance }
+import ./units { Degrees, Length, Tolerance }
 
 const word_bits = 64
 
-// Bent as the test was, this metal ends within the tolerance of the reading.
+// The real metal lies between the catalogue's, so theirs may miss a reading by this much more than
+// the tolerance. It's under a quarter of a degree, so two readings that are half a degree too far
+// apart still contradict each other.
+const slack: Degrees = 0.2
+
+// Bent as the test was, this metal ends within the tolerance and the slack of the reading.
 pub spec fn explains(
   metal: Metal,
   thickness: Length,
@@ -15,19 +20,36 @@ pub spec fn explains(
   bend: TestBend,
 ) -> Bool {
   kept = metal.share(units.surface_stretch(thickness, bend.pipe))
-  (kept * bend.bent_to.units - whole * bend.sprang_to.units).abs() <= whole * tolerance.units
+  (kept * bend.bent_to.units - whole * bend.sprang_to.units).abs()
+    <= whole * (tolerance.units + slack.units)
 }
 
-// The least and the most that a metal may keep, if it's to end within the tolerance of the reading.
+// The slack hides no contradiction that a protractor could show.
+pub proof fn distant_repeats_contradict(
+  metal: Metal,
+  thickness: Length,
+  tolerance: Tolerance,
+  first: TestBend,
+  second: TestBend,
+) {
+  require first.pipe == second.pipe, first.bent_to == second.bent_to
+  require second.sprang_to.units - first.sprang_to.units >= 2 * tolerance.units + 50
+  claim not (explains(metal, thickness, tolerance, first)
+    and explains(metal, thickness, tolerance, second))
+}
+
+// The least and the most that a metal may keep, if it's to explain the test.
 fn window(bend: TestBend, tolerance: Tolerance) -> (i32, i32) {
   claim result.0 >= 0
   claim every kept: Kept {
     miss = kept * bend.bent_to.units - whole * bend.sprang_to.units
-    (result.0 <= kept <= result.1) == (-whole * tolerance.units <= miss <= whole * tolerance.units)
+    most_miss = whole * (tolerance.units + slack.units)
+    (result.0 <= kept <= result.1) == (-most_miss <= miss <= most_miss)
   }
 
-  least = (whole * (bend.sprang_to.units - tolerance.units)).ceil_div(bend.bent_to.units)
-  most = whole * (bend.sprang_to.units + tolerance.units) / bend.bent_to.units
+  leeway = tolerance.units + slack.units
+  least = (whole * (bend.sprang_to.units - leeway)).ceil_div(bend.bent_to.units)
+  most = whole * (bend.sprang_to.units + leeway) / bend.bent_to.units
 
   // Beyond these bounds, a window holds the same shares.
   (i32(least.clamp(0, whole + 1)), i32(min(most, whole)))

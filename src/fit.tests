@@ -22,8 +22,8 @@ test "so does a likely one, which keeps only some" {
   expect_plain_fit(metals.spread(5, each(64, 77)), 0.9, 1, bend)
 }
 
-test "a reading that's exactly the tolerance away still fits" {
-  expect window(TestBend { line: 1, pipe: 20, bent_to: 64, sprang_to: 32 }, 1) == (31_744, 33_792)
+test "a reading that's exactly the tolerance and the slack away still fits" {
+  expect window(TestBend { line: 1, pipe: 20, bent_to: 64, sprang_to: 32 }, 0.8) == (31_744, 33_792)
   expect within([4, 5, 6, 7, 8], 5, 7).list() == [1, 2, 3]
 }
 

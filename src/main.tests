@@ -146,7 +146,7 @@ test "another test is asked for only where it would help" with scenarios {
 test "a row that some metals can't reach says so" with scenarios {
   with_tool(() => {
     result = run_command("", input: sheet_lines + "pipes 150\ntest 20 90 80\nangles 90")
-    expect result.exit_code == 0 and result.stdout.contains("90°     173°  123° or more")
+    expect result.exit_code == 0 and result.stdout.contains("90°     173°  122° or more")
   })
 }
 

@@ -34,9 +34,10 @@ pub fn stretch(thickness: Length, pipe: Length) -> F64 {
   F64(thickness.units) / F64(pipe.units + thickness.units)
 }
 
+// A metal may miss by 0.2 degrees more than the tolerance.
 pub fn explains(metal: Metal, thickness: Length, tolerance: Tolerance, bend: TestBend) -> Bool {
   ends_at = bend.bent_to.units * kept(metal, stretch(thickness, bend.pipe))
-  (ends_at - bend.sprang_to.units * 65_536).abs() <= tolerance.units * 65_536
+  (ends_at - bend.sprang_to.units * 65_536).abs() <= (tolerance.units + 20) * 65_536
 }
 
 // Tries each whole degree in turn. 361 means that a full turn isn't enough.

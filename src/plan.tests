@@ -130,6 +130,13 @@ test "so they are when just two metals fit, which need 327 and 333 degrees" {
     test 6 270 247.15
     """)
 
-  expect make(sheet, metals.catalogue()).fitting == 2
-  expect_lengths_match_angles(sheet, metals.catalogue())
+  pair = [
+    Family { hardening: 0.2421875, strengths: [0.00634907] },
+    Family { hardening: 0.25, strengths: [0.00660833] },
+  ]
+
+  plan = make(sheet, pair)
+  :allowed(found) = plan.formers[0].outcome else panic("the pipe is large enough")
+  expect plan.fitting == 2 and found.bends[0].low == 327 and found.bends[0].high == 333
+  expect_lengths_match_angles(sheet, pair)
 }

@@ -107,7 +107,7 @@ pub fn workshop_table(sheet: Batch, worked: Plan) -> Text {
   fitting = worked.fitting.with_noun("possible metal", "possible metals")
   var sections: List<Text> = [
     "Sheet {short(sheet.thickness)} mm thick, with a stretch limit of {short(sheet.limit)}%"
-      + "\nFitted to {tests} within {short(sheet.tolerance)}°, which leaves {fitting}",
+      + "\nFitted to {tests} read to within {short(sheet.tolerance)}°, which leaves {fitting}",
   ]
 
   suggested = suggestion(worked)

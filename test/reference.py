@@ -12,6 +12,7 @@ import statistics
 import subprocess
 
 METALS = [(0.0005 * 60 ** (i / 1023), j / 128) for j in range(65) for i in range(1024)]
+LEEWAY = 1.2  # the usual tolerance, and 0.2 degrees for the gaps between the metals
 
 # The thickness, the pipes, the angles and the tests
 BATCHES = [
@@ -40,7 +41,7 @@ def overbend(share, wanted):
 def expected_rows(thickness, pipes, angles, tests):
     metals = METALS
     for pipe, bent_to, after in tests:
-        metals = [m for m in metals if abs(bent_to * kept(m, thickness, pipe) - after) <= 1]
+        metals = [m for m in metals if abs(bent_to * kept(m, thickness, pipe) - after) <= LEEWAY]
     for pipe in pipes:
         shares = [kept(metal, thickness, pipe) for metal in metals]
         for wanted in angles:
