@@ -198,6 +198,14 @@ test "the gauges don't overwrite the batch file, and aren't lost silently" with 
   })
 }
 
+test "nor do they overwrite a batch file that comes on standard input" with scenarios {
+  with_tool(() => {
+    result = run_command("-g drum", input: drum)
+    expect read_file("drum") == drum.utf8_lossy()
+    expect result.exit_code == 2
+  })
+}
+
 test "any numbers in range get an answer, with no broken number in it" (
   thickness: units.Length,
   limit: units.StretchLimit,
