@@ -1,5 +1,5 @@
 // These tests run the real main on a simulated machine.
-import server/scenarios { CommandResult, read_file, run_command, start_command }
+import server/scenarios { CommandResult, read_file, run_command, start_command, write_file }
 import ./units
 
 const drum: [u8] = embed "../examples/drum.txt"
@@ -203,6 +203,34 @@ test "nor do they overwrite a batch file that comes on standard input" with scen
     result = run_command("-g drum", input: drum)
     expect read_file("drum") == drum.utf8_lossy()
     expect result.exit_code == 2
+  })
+}
+
+test "no run loses a file of test bends, whichever batch it reads" with scenarios {
+  measurements = each(
+    drum.utf8_lossy(),
+    sheet_lines + "test 20 90 85",
+    "\u{feff}test 20 90 85  # the rest is still to come",
+    "thicknes 1\r\n\ttest 20 90 85,5\r\n",
+  )
+
+  arguments = each("-g kept", "drum -g kept", "-g ./kept drum", "kept -g kept")
+  with_tool(() => {
+    write_file("kept", measurements)
+    result = run_command(arguments, input: drum)
+    expect read_file("kept") == measurements
+    expect result.exit_code == 2
+  })
+}
+
+test "earlier gauges, and files with no test bends, are replaced" with scenarios {
+  with_tool(() => {
+    _ = run_command("drum -g fresh.html")
+    _ = run_command("-g g.html", input: sheet_lines + "test 20 90 85")
+    earlier = read_file("g.html") else panic("the gauges are missing")
+    write_file("g.html", each(earlier, "", "test\n"))
+    expect run_command("drum -g g.html").exit_code == 0
+    expect read_file("g.html") == read_file("fresh.html")
   })
 }
 
