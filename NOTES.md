@@ -28,4 +28,4 @@
 - Another test is asked for when some metal's answer is over twice the tolerance from the table's, and no test on that pipe ended at half the wanted angle or more.
 - There's no "deduct" past 180°.
 - Gauge lines less than 5° apart go on separate pages. A pipe over 115 mm isn't drawn, and its lines meet at a point.
-- With no table, the gauges file is left as it was. It can't be the batch file that's named.
+- With no table, the gauges file is left as it was. A file that has a `test` line, or that can't be read, is never replaced by gauges.

@@ -25,6 +25,24 @@ const usual_angles: List<WholeAngle> = [15, 30, 45, 60, 75, 90, 105, 120, 135, 1
 // One line's values, after its keyword.
 data Entry { line: Int, keyword: Str, values: List<Str> }
 
+fn entries(text: Str) -> List<Entry> {
+  var found = List<Entry>()
+
+  // Some editors begin a file with a byte-order mark.
+  for index, line in text.trim_prefix("\u{feff}").lines() {
+    words = line.cut('#').0.words().list()
+    keyword = words.first() else continue
+    found.push(Entry { line: index + 1, keyword, values: copy words[1..] })
+  }
+
+  found
+}
+
+// This is true of every batch, and also of one that's unfinished or has a mistake.
+pub fn has_test_bends(text: Str) -> Bool {
+  entries(text).any(entry => entry.keyword == "test" and not entry.values.is_empty())
+}
+
 fn Entry.mistake(self, message: Str) -> Mistake { Mistake { line: @line, message } }
 
 // Returns the value of a setting that can be given only once.
@@ -85,12 +103,8 @@ pub fn parse(text: Str) -> Batch {
   var thickness: Length? = none, limit: StretchLimit? = none, tolerance: Tolerance? = none
   var pipes = List<Length>(), angles = List<WholeAngle>(), tests = List<TestBend>()
 
-  // Some editors begin a file with a byte-order mark.
-  for index, line in text.trim_prefix("\u{feff}").lines() {
-    words = line.cut('#').0.words().list()
-    keyword = words.first() else continue
-    entry = Entry { line: index + 1, keyword, values: copy words[1..] }
-
+  for entry in entries(text) {
+    keyword = entry.keyword
     match keyword {
       "thickness" => thickness = entry.length(entry.only_value(thickness is not none))
       "stretch" => limit = entry.limit(entry.only_value(limit is not none))

@@ -59,14 +59,17 @@ fn save_gauges(file: cli.File, document: Html) {
   }
 }
 
-fn refuse_overwriting_input(options: Options) {
-  (some(input), some(output)) = (options.file, options.gauges) else return
-  is_same = io.is_same_file(input.path(), output.path()) catch e {
+// This goes by what the file holds, since the batch may have come through a pipe, or be another.
+fn refuse_overwriting_tests(file: cli.File) {
+  has_tests = {
+    // Reading a pipe or a terminal would wait.
+    io.stat(file.path())?.kind == :file and batch.has_test_bends(io.read(file.path()).utf8_lossy())
+  } catch e {
     fail Stop { exit: :bad_input, message: "{e}" }
   }
 
-  if is_same {
-    fail Stop { exit: :bad_input, message: "the gauges would overwrite the batch file" }
+  if has_tests {
+    fail Stop { exit: :bad_input, message: "the gauges would overwrite a batch file" }
   }
 }
 
@@ -77,8 +80,9 @@ fn no_table(options: Options, reason: Str) -> Stop {
 }
 
 fn run(options: Options) {
+  if options.gauges is some(file) { refuse_overwriting_tests(file) }
+
   sheet = read_batch(options.file)
-  refuse_overwriting_input(options)
   worked = plan.make(sheet, metals.catalogue()) catch found {
     print(report.contradictions(sheet, found))
     fail no_table(options, "the test bends need checking")
