@@ -272,3 +272,13 @@ test "a reader that goes away ends the tool with 141" with scenarios {
     expect process.wait_for_exit(1m) == 141
   })
 }
+
+test "it doesn't leave an earlier batch's gauges in the file" with scenarios {
+  with_tool(() => {
+    _ = run_command("-g g.html", input: sheet_lines + "test 20 90 85")
+    process = start_command("drum -g g.html")
+    process.close_output()
+    expect process.wait_for_exit(1m) == 141
+    expect read_file("g.html")?.count("<h1>0.9 mm sheet") == 2
+  })
+}
