@@ -80,6 +80,15 @@ fn no_table(options: Options, reason: Str) -> Stop {
 }
 
 fn run(options: Options) {
+  // Nobody who asked for gauges sees a row of the table while the file still has older ones.
+  claim before print(_) {
+    if options.gauges is not none and last plan.make returned made and made.has_bends() {
+      save_gauges returned _
+    }
+  }
+
+  claim if succeeds { print returned _ }
+
   if options.gauges is some(file) { refuse_overwriting_tests(file) }
 
   sheet = read_batch(options.file)
