@@ -76,8 +76,9 @@ Each of these is proved for every batch, and is followed by where its proof stop
   gives up on most of the metals. At least one fitting metal ends within half a degree of each
   row's angle. Printing the rows is only tested.
 - **The gauges.** The table and the gauges are made from the same results, a gauge is given only
-  angles from its own pipe's table, and splitting them into pages loses and repeats none. That
-  every page is drawn, and how it looks, is only tested.
+  angles from its own pipe's table, and splitting them into pages loses and repeats none. If you ask
+  for gauges, no row is printed until they're saved. That every page is drawn, and how it looks, is
+  only tested.
 
 The proofs start from the batch as it was read. They don't show that the program finishes: the
 indexes and sums that aren't proved safe are checked at run time, and a bad one would stop it.

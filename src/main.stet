@@ -97,10 +97,13 @@ fn run(options: Options) {
     fail no_table(options, "the test bends need checking")
   }
 
+  // The gauges come first, since a reader that goes away ends the run.
+  if worked.has_bends() and options.gauges is some(file) {
+    save_gauges(file, gauges.document(sheet, worked))
+  }
+
   print(report.workshop_table(sheet, worked))
   if not worked.has_bends() { fail no_table(options, "none of the bends can be made") }
-
-  if options.gauges is some(file) { save_gauges(file, gauges.document(sheet, worked)) }
 }
 
 fn main() -> u8 {
