@@ -19,6 +19,10 @@ test "every setting is read, in any order, around comments and blank lines" {
   }
 }
 
+test "a comment that ends with a carriage return doesn't swallow the next test" {
+  expect parse(smallest + "# again\rtest 20 90 70\r").tests.size == 2
+}
+
 test "the tolerance and the angles can be left out" {
   expect parse(smallest).tolerance == 1
   expect parse(smallest).angles == List.filled_by(12, i => WholeAngle(15 * (i + 1)))
