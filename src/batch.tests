@@ -1,3 +1,5 @@
+import sim
+
 const smallest = "thickness 0.9\nstretch 12%\npipes 20\ntest 20 90 85\n"
 
 fn mistake_in(text: Str) -> Text {
@@ -21,6 +23,15 @@ test "every setting is read, in any order, around comments and blank lines" {
 
 test "a comment that ends with a carriage return doesn't swallow the next test" {
   expect parse(smallest + "# again\rtest 20 90 70\r").tests.size == 2
+}
+
+test "any mix of line endings gives the same batch, with the same line numbers" (_seed: u16) {
+  lines = (smallest + "test 30 90 70\nangles 45\ntolerance 2\npipes 30").lines()
+  mixed = lines.map(line => {
+    "{line}{sim.one_of(["", " # a note"])}{sim.one_of(["\n", "\r\n", "\r"])}"
+  })
+
+  expect parse(mixed.join("")) == parse(lines.join("\n"))
 }
 
 test "the tolerance and the angles can be left out" {
