@@ -28,8 +28,9 @@ data Entry { line: Int, keyword: Str, values: List<Str> }
 fn entries(text: Str) -> List<Entry> {
   var found = List<Entry>()
 
-  // Some editors begin a file with a byte-order mark.
-  for index, line in text.trim_prefix("\u{feff}").lines() {
+  // Some editors begin a file with a byte-order mark, and some end a line with a lone CR.
+  lines = text.trim_prefix("\u{feff}").lines().flat_map(line => line.split('\r').list())
+  for index, line in lines {
     words = line.cut('#').0.words().list()
     keyword = words.first() else continue
     found.push(Entry { line: index + 1, keyword, values: copy words[1..] })
