@@ -143,6 +143,13 @@ spec fn was_planned(sheet: batch.Batch, worked: plan.Plan) -> Bool {
 claim before report.workshop_table(sheet, worked) { was_planned(sheet, worked) }
 claim before gauges.document(sheet, worked) { was_planned(sheet, worked) }
 
+// The contradictions that are reported are real ones, in the batch that was read.
+claim before report.contradictions(sheet, found) {
+  last batch.parse returned read_sheet
+    and sheet == read_sheet
+    and (last metals.catalogue returned all and plan.is_borne_out(found, sheet, all))
+}
+
 // Apart from the help, nothing is printed or saved but a report or the gauges, just as they were
 // made.
 claim before print(text) {

@@ -1,7 +1,7 @@
 // Works out the workshop table: fits the tests, and then tries every angle on every pipe.
 import bitset { BitSet }
 import ./batch { Batch }
-import ./agreement
+import ./agreement { Disagreement }
 import ./fit
 import ./formers { Advice, overstretches }
 import ./metals { Family, Kept, listed, whole }
@@ -139,8 +139,28 @@ proof fn picking_is_filtering(all: [metals.Metal], chosen: BitSet, sheet: Batch)
   if not all.is_empty() { picking_is_filtering(all[..all.size - 1], chosen, sheet) }
 }
 
+spec fn rules_out(sheet: Batch, position: Size, metal: metals.Metal) -> Bool {
+  sheet.tests.get(position) is some(bend)
+    and not fit.explains(metal, sheet.thickness, sheet.tolerance, bend)
+}
+
+// Some test of this batch is named, and no metal explains both it and what it's said to contradict.
+pub spec fn is_borne_out(found: Disagreement, sheet: Batch, catalogue: [Family]) -> Bool {
+  not found.suspects.is_empty() and every suspect in found.suspects {
+    every metal in listed(catalogue) {
+      rules_out(sheet, suspect.position, metal) or match suspect.clash {
+        :impossible => false
+        :with_each(others) => not others.is_empty()
+          and every other in others { rules_out(sheet, other, metal) }
+        :with_all(others) => any other in others { rules_out(sheet, other, metal) }
+      }
+    }
+  }
+}
+
 fn fit_tests(sheet: Batch, catalogue: [Family]) -> List<Family> {
   claim succeeds == any metal in listed(catalogue) { explains_all(metal, sheet) }
+  claim if fails Disagreement(found) { is_borne_out(found, sheet, catalogue) }
   claim if succeeds { identical(listed(result), fitting_metals(sheet, catalogue)) }
 
   fits = sheet.tests.map(bend => fit.explaining(catalogue, sheet.thickness, sheet.tolerance, bend))
@@ -154,9 +174,10 @@ fn fit_tests(sheet: Batch, catalogue: [Family]) -> List<Family> {
   fit.select(catalogue, common)
 }
 
-// Fails with an agreement.Disagreement if no metal in the catalogue explains all the tests.
+// Fails with a Disagreement if no metal in the catalogue explains all the tests.
 pub fn make(sheet: Batch, catalogue: [Family]) -> Plan {
   claim succeeds == any metal in listed(catalogue) { explains_all(metal, sheet) }
+  claim if fails Disagreement(found) { is_borne_out(found, sheet, catalogue) }
   claim if succeeds { result.fitting == fitting_metals(sheet, catalogue).size }
   claim if succeeds { result.formers.map(former => former.pipe) == sheet.pipes }
   claim if succeeds {
