@@ -78,9 +78,10 @@ test "any numbers in range are read back exactly" (
   thickness: Length,
   limit: StretchLimit,
   pipe: Length,
-  sprang_to: Reading,
+  bend: TestBend,
 ) {
-  batch = parse("thickness {thickness}\nstretch {limit}%\npipes {pipe}\ntest {pipe} 1 {sprang_to}")
+  settings = "thickness {thickness}\nstretch {limit}%\npipes {pipe}\n"
+  batch = parse(settings + "test {bend.pipe} {bend.bent_to} {bend.sprang_to}")
   expect batch.thickness == thickness and batch.limit == limit and batch.pipes == [pipe]
-  expect batch.tests == [TestBend { line: 4, pipe, bent_to: 1, sprang_to }]
+  expect batch.tests == [TestBend { ..bend, line: 4 }]
 }

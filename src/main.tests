@@ -78,6 +78,20 @@ test "each kind of contradiction has its own words" with scenarios {
   })
 }
 
+test "a report quotes the user's own lines, numbers and tolerance" with scenarios {
+  input = sheet_lines + "tolerance 2.5" + "\n".repeat(8) + "test 33.7 45.5 "
+  with_tool(() => {
+    expect run_command("", input: input + "42").stdout.contains("1 test bend read to within 2.5°,")
+    expect run_command("", input: input + "50.25").stdout == """
+      There's no table, because no metal fits all the test bends within 2.5°.
+
+      The test on line 12 (33.7 mm pipe, 45.5° sprang back to 50.25°) ends more bent than it was held.
+        Count angles from flat, and not inside the corner.
+
+      """
+  })
+}
+
 test "readings on either side of one angle agree, if each is within the tolerance" with scenarios {
   tests = each(
     "test 20 90 84\ntest 20 90 85\ntest 20 90 86",
@@ -134,6 +148,7 @@ test "another test is asked for only where it would help" with scenarios {
     ("test 20 90 80\nangles 90 160", false),
     ("test 20 90 80\nangles 180", true),
     ("test 20 10 9", true),
+    ("test 20 90 80\npipes 100\ntest 100 90 50\nangles 90", false),
     ("test 20 90 80\npipes 100", true),
   )
 
