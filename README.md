@@ -44,7 +44,7 @@ bad input and 3 if output couldn't be written.
 There are 66,560 possible metals, each with a strength and a rate of hardening, and each is a stack
 of thin layers in one SIMD lane (src/metals.stet). The lanes repeat your tests, and then search for
 the overbends of the metals that matched. The example takes about a millisecond. All 360 angles on
-100 pipes, with no metal ruled out, take under 4 seconds.
+100 pipes, with no metal ruled out, take about 4 seconds.
 
 Your sheet lies somewhere between the possible metals, so one of them *explains* a test if it ends
 within the tolerance and another 0.2°. That covers the gaps for a springback of up to 20°. Beyond
@@ -88,8 +88,9 @@ The tests cover the rest:
   with the integral over a solid sheet.
 - The metals that fit, and the table's angles and ranges, are exactly a plain solver's
   (src/plain.tests). The built program's angles also match a second solver (test/reference.py).
-- Simulated sheets of six common metals end within 1.5° of the wanted angle, on pipes between the
-  two that they were tested on.
+- Simulated 1 mm sheets of six common metals, tested at 180° on 12 and 60 mm pipes, end within 1.5°
+  of the wanted angle on two pipes between those. Thinner sheet or smaller tests can miss by much
+  more, so mind "could be".
 - A metal between the possible ones isn't called contradictory, even if its readings are as far off
   as the tolerance allows, less 1% of any springback past 20°.
 - The tests that are named as contradictory are compared with a search of every group of tests.
