@@ -47,8 +47,8 @@ the overbends of the metals that matched. The example takes about a millisecond.
 100 pipes, with no metal ruled out, take about 4 seconds.
 
 Your sheet lies somewhere between the possible metals, so one of them *explains* a test if it ends
-within the tolerance and another 0.2°. That covers the gaps for a springback of up to 20°. Beyond
-that, allow 1% of the further springback in your tolerance.
+within the tolerance and another 0.2°. That covers the gaps for a springback of up to 20°, on test
+pipes of 4 to 200 mm. Allow 1% of any further springback in your tolerance.
 
 The model assumes that the sheet lies snug on the pipe with its legs straight, as when a block
 follows it round, and that its middle keeps its length. It knows nothing of grain, or of long legs
@@ -92,7 +92,7 @@ The tests cover the rest:
   of the wanted angle on two pipes between those. Thinner sheet or smaller tests can miss by much
   more, so mind "could be".
 - A metal between the possible ones isn't called contradictory, even if its readings are as far off
-  as the tolerance allows, less 1% of any springback past 20°.
+  as the tolerance allows, less 1% of any springback past 20°, on pipes of 4 to 200 mm.
 - The tests that are named as contradictory are compared with a search of every group of tests.
 - A flat length is what lay on the pipe at "bend to", and each deduction agrees with a drawing.
 - The printed rows, ranges, suggestions and contradictions are read back, on generated batches.
