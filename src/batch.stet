@@ -1,12 +1,20 @@
 // Reads the file that describes a batch of sheet. README.md shows its format.
+import ./formers
 import ./units {
-  Degrees, Length, Millimetres, Percent, Reading, StretchLimit, Tolerance, WholeAngle,
+  Degrees, Length, Millimetres, PartAngle, Percent, Reading, StretchLimit, Tolerance, WholeAngle,
+  half_turn,
 }
 
 pub data TestBend { line: Int, pipe: Length, bent_to: Reading, sprang_to: Reading }
   where bent_to > 0
 
-// `pipes` and `angles` are sorted, and have no repeats.
+pub data PartBend { angle: PartAngle, is_reversed: Bool, pipe: Length }
+
+// Each bend lies between the leg at its own position and the next.
+pub data Part { name: Text, legs: List<Length>, bends: List<PartBend> }
+  where legs.size == bends.size + 1
+
+// `pipes` and `angles` are sorted, and have no repeats. The parts use only those pipes.
 pub data Batch {
   thickness: Length,
   limit: StretchLimit,
@@ -14,6 +22,7 @@ pub data Batch {
   pipes: List<Length>,
   angles: List<WholeAngle>,
   tests: List<TestBend>,
+  parts: List<Part> = [],
 } where not tests.is_empty()
 
 // `line` is none if the mistake is something that's missing.
@@ -96,6 +105,49 @@ fn Entry.test_bend(self) -> TestBend {
   TestBend { line: @line, pipe: @length(pipe), bent_to: bent, sprang_to: @reading(sprang_to) }
 }
 
+// A part as it's written. Its pipes are settled last, since they may be listed further down.
+data Sketch { line: Int, legs: List<Length>, bends: List<SketchedBend> }
+data SketchedBend { angle: PartAngle, is_reversed: Bool, pipe: Length? }
+
+fn Entry.sketched_bend(self, word: Str) -> SketchedBend {
+  (degrees, diameter) = word.cut('@')
+  if degrees.to_int() is some(turn) and turn != 0 and -half_turn <= turn <= half_turn {
+    pipe: Length? = if diameter is some(digits) { @length(digits) } else { none }
+    return SketchedBend { angle: turn.abs(), is_reversed: turn < 0, pipe }
+  }
+
+  fail @mistake("'{word}' isn't a bend of 1 to 180 whole degrees, such as 90, -45 or 90@21.3")
+}
+
+// Returns the part's name too.
+fn Entry.sketch(self) -> (Text, Sketch) {
+  if @values.size < 4 or @values.size % 2 != 0 {
+    fail @mistake(
+      "part takes a name, and then legs with a bend between each two, such as 'part lid 15 90 200'"
+    )
+  }
+
+  var legs = List<Length>(), bends = List<SketchedBend>()
+  for at, word in @values[1..] {
+    if at % 2 == 0 { legs.push(@length(word)) } else { bends.push(@sketched_bend(word)) }
+  }
+
+  (@values[0], Sketch { line: @line, legs, bends })
+}
+
+fn Sketch.with_pipes(self, name: Str, pipes: [Length], usual_pipe: Length) -> Part {
+  bends = @bends.map(bend => {
+    pipe = bend.pipe else usual_pipe
+    if not pipes.has(pipe) {
+      fail Mistake { line: @line, message: "no pipes line lists a {units.short(pipe)} mm pipe" }
+    }
+
+    PartBend { angle: bend.angle, is_reversed: bend.is_reversed, pipe }
+  })
+
+  Part { name, legs: @legs, bends }
+}
+
 fn missing(what: Str) -> Mistake {
   Mistake { line: none, message: "there's no line for {what}" }
 }
@@ -103,6 +155,7 @@ fn missing(what: Str) -> Mistake {
 pub fn parse(text: Str) -> Batch {
   var thickness: Length? = none, limit: StretchLimit? = none, tolerance: Tolerance? = none
   var pipes = List<Length>(), angles = List<WholeAngle>(), tests = List<TestBend>()
+  var sketches = Map<Text, Sketch>()
 
   for entry in entries(text) {
     keyword = entry.keyword
@@ -116,8 +169,15 @@ pub fn parse(text: Str) -> Batch {
       "pipes" => for word in entry.values { pipes.push(entry.length(word)) }
       "angles" => for word in entry.values { angles.push(entry.whole_angle(word)) }
       "test" => tests.push(entry.test_bend())
+      "part" => {
+        (name, sketch) = entry.sketch()
+        if sketches.has(name) { fail entry.mistake("there's already a part named '{name}'") }
+        sketches[name] = sketch
+      }
       else => {
-        fail entry.mistake("'{keyword}' isn't thickness, stretch, pipes, test, angles or tolerance")
+        fail entry.mistake(
+          "'{keyword}' isn't thickness, stretch, pipes, test, angles, tolerance or part"
+        )
       }
     }
   }
@@ -133,7 +193,7 @@ pub fn parse(text: Str) -> Batch {
   angles.sort()
   angles.dedup()
 
-  Batch {
+  sheet = Batch {
     thickness: thickness else fail missing("the thickness, such as 'thickness 0.9'"),
     limit: limit else fail missing("the stretch limit, such as 'stretch 12%'"),
     tolerance: tolerance else usual_tolerance,
@@ -141,4 +201,8 @@ pub fn parse(text: Str) -> Batch {
     angles: if angles.is_empty() { usual_angles } else { angles },
     tests,
   }
+
+  usual_pipe = formers.usual_pipe(sheet.thickness, sheet.limit, sheet.pipes)
+  parts = sketches.map((name, sketch) => sketch.with_pipes(name, sheet.pipes, usual_pipe))
+  Batch { ..sheet, parts }
 }

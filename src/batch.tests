@@ -85,3 +85,55 @@ test "any numbers in range are read back exactly" (
   expect batch.thickness == thickness and batch.limit == limit and batch.pipes == [pipe]
   expect batch.tests == [TestBend { ..bend, line: 4 }]
 }
+
+test "parts are read in order, even before their pipes" {
+  text = "part z 40 90 200.5 -180@60.300 50 # a tray\npart 7 1 -1 2\n{smallest}pipes 60.3"
+  expect parse(text).parts == [
+    Part {
+      name: "z",
+      legs: [40, 200.5, 50],
+      bends: [
+        PartBend { angle: 90, is_reversed: false, pipe: 20 },
+        PartBend { angle: 180, is_reversed: true, pipe: 60.3 },
+      ],
+    },
+    Part { name: "7", legs: [1, 2], bends: [PartBend { angle: 1, is_reversed: true, pipe: 20 }] },
+  ]
+}
+
+test "a bend that names no pipe gets the smallest within the limit, or else the largest" {
+  (pipes, expected) = each(("60 19 18.999", "19"), ("6 18.999 12", "18.999"), ("30", "30"))
+  sheet = parse("thickness 1\nstretch 5%\npipes {pipes}\ntest 20 90 85\npart a 50 90 50")
+  expect units.short(sheet.parts[0].bends[0].pipe) == expected
+}
+
+test "a bad part's line is named" {
+  (values, start) = each(
+    ("", "part takes a name"),
+    ("a", "part takes a name"),
+    ("a 40", "part takes a name"),
+    ("a 40 90", "part takes a name"),
+    ("40 90 50", "part takes a name"),
+    ("a 40 90 50 90", "part takes a name"),
+    ("my tray 40 90 50 90", "'tray' isn't a length"),
+    ("a 0 90 50", "'0' isn't a length"),
+    ("a 40 90 -50", "'-50' isn't a length"),
+    ("a 40@20 90 50", "'40@20' isn't a length"),
+    ("a 40 90@ 50", "'' isn't a length"),
+    ("a 40 90@20@20 50", "'20@20' isn't a length"),
+    ("a 40 90@30 50", "no pipes line lists a 30 mm pipe"),  // though a test used it
+    ("lid 40 90 50", "there's already a part named 'lid'"),
+  )
+
+  text = "{smallest}part lid 40 90 50\npart {values}\ntest 30 90 83"
+  expect mistake_in(text).starts_with("6: {start}")
+}
+
+test "a bend is a whole angle from 1 to 180, either way" {
+  word = each("0", "-0", "181", "-181", "22.5", "--90", "-+90", "-", "@20", "-9223372036854775808")
+  expect mistake_in("part a 40 {word} 50").starts_with("1: '{word}' isn't a bend")
+}
+
+test "an unknown keyword's message mentions parts" {
+  expect mistake_in("parts a 40 90 50").ends_with("tolerance or part")
+}

@@ -56,3 +56,13 @@ pub fn advice(thickness: Length, limit: StretchLimit, pipes: [Length]) -> Advice
   tenths = (thickness.units * (1000 - limit.units)).ceil_div(100 * limit.units)
   :find_pipe(Millimetres.units(100 * tenths))
 }
+
+// The pipe for a part's bend that names none: the smallest that's allowed, or else the largest.
+pub fn usual_pipe(thickness: Length, limit: StretchLimit, pipes: [Length]) -> Length {
+  require not pipes.is_empty()
+
+  match advice(thickness, limit, pipes) {
+    :use_pipe(pipe) => pipe
+    :find_pipe(_) => pipes.max() else panic("there's a pipe")
+  }
+}

@@ -20,6 +20,9 @@ import ./units { Length }
 //   test 21.3 90 85      # the pipe, the angle bent to, and the angle after letting go
 //   angles 45 90 180     # optional: the angles that you want
 //   tolerance 1          # optional: how many degrees a test may be off
+//   part tray 40 90 200 -90@60.3 50  # optional: a name, and then legs and bends in turn
+//
+// A part's bend has a minus if it turns the other way, and @ names its pipe.
 data Options {
   file: cli.File?,
   gauges: cli.File?,  // also write printable gauges to this HTML file

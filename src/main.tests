@@ -32,6 +32,7 @@ test "bad input exits with 2" with scenarios {
     }
 
     expect run_command("--help").stdout.contains("test 21.3 90 85")
+    expect run_command("--help").stdout.contains("part tray 40 90")
   })
 }
 

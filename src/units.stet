@@ -13,6 +13,10 @@ pub type StretchLimit = Percent where 0 < it.units <= 1000
 pub const full_turn = 360
 pub type WholeAngle = Int where 1 <= it <= full_turn
 
+// A part's bends go up to a U.
+pub const half_turn = 180
+pub type PartAngle = Int where 1 <= it <= half_turn
+
 // An angle that was read from a protractor.
 pub type Degrees = Decimal(2)
 pub type Reading = Degrees where 0 <= it.units <= 100 * full_turn
