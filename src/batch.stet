@@ -25,6 +25,20 @@ pub data Batch {
   parts: List<Part> = [],
 } where not tests.is_empty()
 
+// The angles in a pipe's table: the batch's own, and those that parts ask of this pipe.
+pub fn Batch.angles_on(self, pipe: Length) -> List<WholeAngle> {
+  var angles = copy @angles
+  for part in @parts {
+    for bend in part.bends {
+      if bend.pipe == pipe and not angles.has(bend.angle) {
+        angles.insert(angles.partition_point(angle => angle < bend.angle), bend.angle)
+      }
+    }
+  }
+
+  angles
+}
+
 // `line` is none if the mistake is something that's missing.
 pub data Mistake { line: Int?, message: Text }
 

@@ -137,3 +137,8 @@ test "a bend is a whole angle from 1 to 180, either way" {
 test "an unknown keyword's message mentions parts" {
   expect mistake_in("parts a 40 90 50").ends_with("tolerance or part")
 }
+
+test "a pipe gains just the angles that are asked of it, without their signs" {
+  sheet = parse(smallest + "pipes 30 40\nangles 45 90\npart a 9 -70 9 70 9 90 9\npart b 9 10@30 9")
+  expect sheet.pipes.map(pipe => sheet.angles_on(pipe)) == [[45, 70, 90], [10, 45, 90], [45, 90]]
+}

@@ -154,7 +154,8 @@ fn printed_rows(printed: Str) -> List<(Text, Text, Text)> {
 
 test "the gauges have one line for each printed row, however many pages it takes" (_seed: u16) {
   catalogue = metals.spread(5, 100)
-  sheet = Batch { ..samples.any_batch(catalogue), angles: [20, 21, 22, 90, 91, 300] }
+  sample = each(samples.any_batch(catalogue), samples.any_batch_with_parts(catalogue))
+  sheet = Batch { ..sample, angles: [20, 21, 22, 90, 91, 300] }
   worked = plan.make(sheet, catalogue) catch _ { return }
 
   var drawn = List<(Text, Text, Text)>()

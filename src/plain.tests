@@ -2,7 +2,7 @@
 // the program with it, so it calls none of the program's functions.
 import ./batch { Batch, TestBend }
 import ./metals { Family }
-import ./units { Length, Tolerance }
+import ./units { Length, Tolerance, WholeAngle }
 
 pub data Metal { strength: F32, hardening: F64 }
 
@@ -65,8 +65,18 @@ pub fn fitting(families: [Family], sheet: Batch) -> List<Metal> {
   })
 }
 
-// For each of the sheet's angles, a summary of how far these metals have to be bent.
+// A pipe's table has the listed angles, and each other one that a part asks of it.
+pub fn wanted_angles(sheet: Batch, pipe: Length) -> List<WholeAngle> {
+  if sheet.parts.is_empty() { return sheet.angles }
+
+  asked = sheet.parts.flat_map(part => part.bends).filter(bend => bend.pipe == pipe)
+  List
+    .filled_by(360, i => WholeAngle(i + 1))
+    .filter(angle => sheet.angles.has(angle) or asked.any(bend => bend.angle == angle))
+}
+
+// For each of those angles, a summary of how far these metals have to be bent.
 pub fn angles(candidates: [Metal], sheet: Batch, pipe: Length) -> List<(Int, Int, Int)> {
   shares = candidates.map(metal => kept(metal, stretch(sheet.thickness, pipe)))
-  sheet.angles.map(wanted => summary(shares.map(share => overbend(share, wanted))))
+  wanted_angles(sheet, pipe).map(wanted => summary(shares.map(share => overbend(share, wanted))))
 }

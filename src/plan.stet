@@ -82,7 +82,7 @@ spec fn is_on_target(found: Table, shares: [Kept]) -> Bool {
 
 // `shares` has what each fitting metal keeps of a bend on this pipe.
 fn table_for(shares: [Kept], sheet: Batch, pipe: Length) -> Table {
-  claim is_table_of(result, shares, sheet.angles)
+  claim is_table_of(result, shares, sheet.angles_on(pipe))
   claim is_on_target(result, shares)
 
   // Lengths have to come from the same metal as the angles. Of two in the middle, that's the one
@@ -92,7 +92,7 @@ fn table_for(shares: [Kept], sheet: Batch, pipe: Length) -> Table {
   wrapped_radius = (F64(pipe) + F64(sheet.thickness)) / 2.0
 
   var bends = List<Bend>(), too_springy = List<WholeAngle>()
-  for wanted in sheet.angles {
+  for wanted in sheet.angles_on(pipe) {
     angles = overbend.summarize(overbend.search_all(shares, wanted))
 
     // The code looks at the middle answer, where the claim counts the metals.
@@ -114,7 +114,7 @@ fn outcome(fitting: [Family], sheet: Batch, pipe: Length) -> Outcome {
   claim (result is :refused) == overstretches(sheet.thickness, sheet.limit, pipe.units)
   claim if result is :allowed(found) {
     shares = metals.kept_shares(fitting, units.surface_stretch(sheet.thickness, pipe))
-    is_table_of(found, shares, sheet.angles) and is_on_target(found, shares)
+    is_table_of(found, shares, sheet.angles_on(pipe)) and is_on_target(found, shares)
   }
 
   if not formers.is_allowed(sheet.thickness, sheet.limit, pipe) { return :refused }
@@ -192,7 +192,7 @@ pub fn make(sheet: Batch, catalogue: [Family]) -> Plan {
       stretch = units.surface_stretch(sheet.thickness, former.pipe)
       shares = fitting_metals(sheet, catalogue).map(metal => metal.share(stretch))
       if former.outcome is :allowed(found) {
-        is_table_of(found, shares, sheet.angles) and is_on_target(found, shares)
+        is_table_of(found, shares, sheet.angles_on(former.pipe)) and is_on_target(found, shares)
       }
     }
   }

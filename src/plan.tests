@@ -14,7 +14,7 @@ fn expect_plain_table(sheet: Batch, catalogue: [Family]) {
     :allowed(found) = former.outcome else continue
     var bends = List<(Int, (Int, Int, Int))>(), too_springy = List<WholeAngle>()
     for i, angles in plain.angles(candidates, sheet, former.pipe) {
-      wanted = sheet.angles[i]
+      wanted = plain.wanted_angles(sheet, former.pipe)[i]
       if angles.1 > 360 { too_springy.push(wanted) } else { bends.push((wanted, angles)) }
     }
 
@@ -27,6 +27,11 @@ fn expect_plain_table(sheet: Batch, catalogue: [Family]) {
 test "generated batches get the plain solver's table" (_seed: u16) {
   catalogue = metals.spread(5, 100)
   expect_plain_table(samples.any_batch(catalogue), catalogue)
+}
+
+test "so do batches whose parts ask for more angles" (_seed: u16) {
+  catalogue = metals.spread(5, 100)
+  expect_plain_table(samples.any_batch_with_parts(catalogue), catalogue)
 }
 
 test "so does a real batch, with the whole catalogue" {

@@ -1,6 +1,6 @@
 // Makes up batches for the other tests, by bending sheets of a known metal.
 import sim
-import ./batch { Batch, TestBend }
+import ./batch { Batch, Part, PartBend, TestBend }
 import ./metals { Family }
 import ./plain { Metal }
 import ./units { Degrees, Length, Millimetres, Reading, WholeAngle }
@@ -36,4 +36,30 @@ pub fn any_batch(catalogue: [Family]) -> Batch {
   pipes = [any_length(10), any_length(100), any_length(1000)]
   angles: List<WholeAngle> = [1 + Sim.below(360), 1 + Sim.below(90), 360]
   Batch { thickness, limit: 15, tolerance: 1, pipes, angles, tests }
+}
+
+// Most of these can be made, but some have a short leg, or a pipe that's too small or too large.
+fn any_part(name: Str, pipes: [Length]) -> Part {
+  bends = List.filled_by(1 + Sim.below(5), _ => {
+    PartBend {
+      angle: sim.one_of([90, 180, 1 + Sim.below(180), 1 + Sim.below(180)]),
+      is_reversed: Sim.below(2) == 0,
+      pipe: if Sim.below(4) == 0 { sim.one_of(pipes) } else { pipes[pipes.size / 2] },
+    }
+  })
+
+  Part { name, legs: List.filled_by(bends.size + 1, _ => any_length(600)), bends }
+}
+
+// Such a batch with three parts, and its lists in order as if it had been read.
+pub fn any_batch_with_parts(catalogue: [Family]) -> Batch {
+  sheet = any_batch(catalogue)
+  pipes = Set.of(sheet.pipes).keys().sorted()
+  angles = Set.of(sheet.angles).keys().sorted()
+  Batch {
+    ..sheet,
+    pipes,
+    angles,
+    parts: ["tray", "lid", "body"].map(name => any_part(name, pipes)),
+  }
 }
