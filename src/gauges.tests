@@ -11,6 +11,7 @@ fn bent(wanted: WholeAngle, bend_to: WholeAngle) -> Bend {
     high: bend_to,
     inside_radius: 1.0,
     flat_length: 1.0,
+    setback: 1.0,
     deduction: none,
   }
 }

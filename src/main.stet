@@ -30,10 +30,11 @@ data Options {
 
 Options is cli.Cli { file as "FILE", gauges as "-g --gauges" }
 
-table Exit    | code: u8 {
-  no_table    | 1
-  bad_input   | 2
-  lost_output | 3
+table Exit     | code: u8 {
+  no_table     | 1
+  refused_part | 1
+  bad_input    | 2
+  lost_output  | 3
 }
 
 data Stop { exit: Exit, message: Text }
@@ -107,6 +108,16 @@ fn run(options: Options) {
 
   print(report.workshop_table(sheet, worked))
   if not worked.has_bends() { fail no_table(options, "none of the bends can be made") }
+
+  var refused = List<Str>()
+  for at, part in sheet.parts {
+    if worked.layouts[at] is not :laid_out(_) { refused.push(part.name) }
+  }
+
+  if not refused.is_empty() {
+    parts = refused.size.with_noun("part", "parts")
+    fail Stop { exit: :refused_part, message: "{parts} can't be made: {refused.join(", ")}" }
+  }
 }
 
 fn main() -> u8 {

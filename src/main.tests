@@ -298,3 +298,91 @@ test "it doesn't leave an earlier batch's gauges in the file" with scenarios {
     expect read_file("g.html")?.count("<h1>0.9 mm sheet") == 2
   })
 }
+
+const drum_lines = "thickness 0.9\nstretch 12%\npipes 6 21.3 60.3\n"
+  + "test 21.3 90 86\ntest 21.3 180 172\ntest 60.3 120 108.5\n"
+
+// What's printed after the legend and a blank line.
+fn printed_parts(result: CommandResult) -> Text {
+  result.stdout.cut_text("outside of the curve.\n\n").1 else panic("there are no parts")
+}
+
+test "refused parts are named, and the table, the gauges and the other parts are still made"
+    with scenarios {
+  input = drum_lines + """
+    angles 90
+    part sharp 5 90@6 50 70 50 -20@6 50
+    part narrow 10 90 24 90 50
+    part channel 12.2 90 24.3 90 50
+    """
+
+  with_tool(() => {
+    result = run_command("--gauges g.html", input: input)
+    expect result.exit_code == 1
+    expect result.stderr == "springback: 2 parts can't be made: sharp, narrow\n"
+    expect printed_parts(result) == """
+      Part sharp: REFUSED
+        Bend 1: the 6 mm pipe would stretch the surface 13.1%. Use the 21.3 mm pipe instead.
+        Bend 3: the 6 mm pipe would stretch the surface 13.1%. Use the 21.3 mm pipe instead.
+
+      Part narrow: REFUSED
+        Leg 1: 10 mm is too short. It takes 12.1 mm or more.
+        Leg 2: 24 mm is too short. It takes 24.2 mm or more.
+
+      Part channel: cut a blank 74.7 mm long
+        Bend 1: mark 0.1 and 18.4 mm, 21.3 mm pipe, bend to 94° for 90°
+        Bend 2: mark 18.6 and 36.8 mm, 21.3 mm pipe, bend to 94° for 90°
+
+      """
+
+    // Only a refused part asks for 70 degrees.
+    expect result.stdout.contains("\n   70°      73°    73-74°      14.2 mm  2.7 mm\n")
+    document = read_file("g.html") else panic("the gauges are missing")
+    expect document.count("class='bent'") == 3 and document.contains(">70°</tspan> (73°)")
+  })
+}
+
+test "with no rows, parts are refused, and the message is the table's" with scenarios {
+  input = "thickness 2\nstretch 5%\npipes 6 12\ntest 12 90 88\npart bracket 50 90 50\n"
+  with_tool(() => {
+    result = run_command("-g g.html", input: input)
+    expect result.exit_code == 1 and read_file("g.html") is none
+    expect result.stderr == "springback: none of the bends can be made, so no gauges were written\n"
+    expect result.stdout.ends_with("""
+      It takes 38 mm or more.
+
+      Part bracket: REFUSED
+        Bend 1: the 12 mm pipe would stretch the surface 14.3%. None of your pipes is large enough. It takes 38 mm or more.
+
+      """)
+  })
+}
+
+test "contradictory tests give no parts" with scenarios {
+  input = drum_lines + "test 21.3 90 70\n"
+  with_tool(() => {
+    result = run_command("", input: input + "part tray 40 90 200\npart sharp 5 90@6 5")
+    expect result.exit_code == 1 and result == run_command("", input: input)
+  })
+}
+
+test "a bad part exits with 2, and nothing is printed" with scenarios {
+  (parts, line) = each(
+    ("part tray 40 90 200 90@33.7 50\n", 7),
+    ("part tray 40 90 200 90 40\npart lid 15 90 204 90\n", 8),
+  )
+
+  with_tool(() => {
+    result = run_command("", input: drum_lines + parts)
+    expect result.exit_code == 2 and result.stdout == ""
+    expect result.stderr.starts_with("springback: line {line}: ")
+  })
+}
+
+test "every refused part is named, however many there are" with scenarios {
+  names = List.filled_by(3000, i => "bracket-number-{i}")
+  input = drum_lines + names.map(name => "part {name} 1 90 1\n").join("")
+  with_tool(() => {
+    expect run_command("", input: input).stderr.ends_with(": {names.join(", ")}\n")
+  })
+}

@@ -1,9 +1,11 @@
-// Works out the workshop table: fits the tests, and then tries every angle on every pipe.
+// Works out the workshop table: fits the tests, and then tries every angle on every pipe. The parts
+// are laid out from its rows.
 import bitset { BitSet }
 import ./batch { Batch }
 import ./agreement { Disagreement }
 import ./fit
 import ./formers { Advice, overstretches }
+import ./layout { Layout }
 import ./metals { Family, Kept, listed, whole }
 import ./overbend { answers, out_of_reach }
 import ./units { Length, WholeAngle, full_turn }
@@ -16,6 +18,7 @@ pub data Bend {
   high: Int,           // may be `out_of_reach`
   inside_radius: F64,  // after springing back
   flat_length: F64,    // of the sheet that's in the curve
+  setback: F64,        // how much of each leg's outside length the curve makes up
   deduction: F64?,     // what to take off the sum of the legs' outside lengths, up to a U
 }
 
@@ -26,8 +29,8 @@ pub data Table { bends: List<Bend>, too_springy: List<WholeAngle> }
 
 pub data Former { pipe: Length, outcome: Outcome }
 
-// `advice` is for the pipes that are refused.
-pub data Plan { fitting: Size, formers: List<Former>, advice: Advice }
+// `advice` is for the pipes that are refused. `layouts` has one for each of the batch's parts.
+pub data Plan { fitting: Size, formers: List<Former>, advice: Advice, layouts: List<Layout> }
 
 pub fn Plan.has_bends(self) -> Bool {
   @formers.any(former => former.outcome is :allowed(found) and not found.bends.is_empty())
@@ -53,6 +56,7 @@ fn finished_bend(
     high: angles.high,
     inside_radius: middle_radius - thickness / 2.0,
     flat_length,
+    setback,
     deduction: if wanted <= 180 { 2.0 * setback - flat_length } else { none },
   }
 }
@@ -202,9 +206,11 @@ pub fn make(sheet: Batch, catalogue: [Family]) -> Plan {
   }
 
   fitting = fit_tests(sheet, catalogue)
+  tables = sheet.pipes.map(pipe => { Former { pipe, outcome: outcome(fitting, sheet, pipe) } })
   Plan {
     fitting: metals.count(fitting),
-    formers: sheet.pipes.map(pipe => { Former { pipe, outcome: outcome(fitting, sheet, pipe) } }),
+    formers: tables,
     advice: formers.advice(sheet.thickness, sheet.limit, sheet.pipes),
+    layouts: sheet.parts.map(part => layout.make(part, tables)),
   }
 }

@@ -1,8 +1,10 @@
-// Puts the workshop table, or the reason that there's none, into words.
+// Puts the workshop table and its parts, or the reason that there's none, into words.
 import unicode
 import ./agreement { Disagreement }
-import ./batch { Batch, TestBend }
+import ./batch { Batch, Part, PartBend, TestBend }
 import ./formers
+import ./layout { BlockedBend, Layout, Pattern }
+import ./marks { Marks, ShortLeg }
 import ./overbend { out_of_reach }
 import ./plan { Bend, Plan, Table }
 import ./units { Degrees, Length, short }
@@ -95,6 +97,49 @@ fn refused_section(sheet: Batch, pipe: Length, suggested: Str) -> Text {
     + "\n  {suggested}"
 }
 
+fn marked_bend(position: Size, bend: PartBend, row: Bend, marked: Marks) -> Text {
+  way = if bend.is_reversed { ", the other way" } else { "" }
+  "Bend {position + 1}: mark {marked.start} and {marked.end} mm, {short(bend.pipe)} mm pipe, "
+    + "bend to {row.bend_to}° for {bend.angle}°{way}"
+}
+
+fn laid_out_section(part: Part, pattern: Pattern) -> Text {
+  var text = "Part {part.name}: cut a blank {pattern.blank.length} mm long"
+  for at, bend in part.bends {
+    text.add("\n  {marked_bend(at, bend, pattern.rows[at], pattern.blank.marks[at])}")
+  }
+
+  text
+}
+
+fn blocked_bend(sheet: Batch, part: Part, blocked: BlockedBend, suggested: Str) -> Text {
+  bend = part.bends[blocked.position]
+  reason = match blocked.obstacle {
+    :refused_pipe => {
+      stretch = formers.stretch_percent(sheet.thickness, bend.pipe)
+      "the {short(bend.pipe)} mm pipe would stretch the surface {short(stretch)}%. {suggested}"
+    }
+    :too_springy => "likely too springy for {bend.angle}° on the {short(bend.pipe)} mm pipe."
+  }
+
+  "Bend {blocked.position + 1}: {reason}"
+}
+
+fn short_leg(part: Part, leg: ShortLeg) -> Text {
+  asked = part.legs[leg.position]
+  "Leg {leg.position + 1}: {short(asked)} mm is too short. It takes {leg.least} mm or more."
+}
+
+fn part_section(sheet: Batch, part: Part, found: Layout, suggested: Str) -> Text {
+  reasons = match found {
+    :laid_out(pattern) => return laid_out_section(part, pattern)
+    :blocked(bends) => bends.map(blocked => blocked_bend(sheet, part, blocked, suggested))
+    :too_short(legs) => legs.map(leg => short_leg(part, leg))
+  }
+
+  "Part {part.name}: REFUSED\n  {reasons.join("\n  ")}"
+}
+
 pub fn workshop_table(sheet: Batch, worked: Plan) -> Text {
   // A pipe's section shows its own table.
   claim before allowed_section(_, pipe, shown) {
@@ -119,6 +164,10 @@ pub fn workshop_table(sheet: Batch, worked: Plan) -> Text {
   }
 
   if worked.has_bends() { sections.push(legend) }
+  for at, part in sheet.parts {
+    sections.push(part_section(sheet, part, worked.layouts[at], suggested))
+  }
+
   sections.join("\n\n") + "\n"
 }
 

@@ -5,7 +5,16 @@ import ./samples
 import ./units { WholeAngle }
 
 fn spanning(low: Int, bend_to: WholeAngle, high: Int) -> Bend {
-  Bend { wanted: 90, bend_to, low, high, inside_radius: 1.0, flat_length: 1.0, deduction: none }
+  Bend {
+    wanted: 90,
+    bend_to,
+    low,
+    high,
+    inside_radius: 1.0,
+    flat_length: 1.0,
+    setback: 1.0,
+    deduction: none,
+  }
 }
 
 test range {
