@@ -307,6 +307,70 @@ fn printed_parts(result: CommandResult) -> Text {
   result.stdout.cut_text("outside of the curve.\n\n").1 else panic("there are no parts")
 }
 
+test "a part comes after the table, which is otherwise the same" with scenarios {
+  input = drum_lines + "angles 90\n"
+  tray = """
+
+    Part tray: cut a blank 268.7 mm long (could be 268.5 to 268.9)
+      Bend 1: mark 27.9 and 46.2 mm, 21.3 mm pipe, bend to 94° for 90°
+      Bend 2: mark 199.8 and 253.0 mm, 60.3 mm pipe, bend to 99° for 90°
+
+    """
+
+  with_tool(() => {
+    expect run_command("", input: input + "part tray 40 90 200 90@60.3 50\n")
+      == CommandResult { stdout: run_command("", input: input).stdout + tray }
+  })
+}
+
+test "bends may turn the other way, and their angles join the usual ones" with scenarios {
+  parts = "part hat 25 90 40 -90 80 -90 40 90 25\n"
+    + "part hood 100 37@60.300 150 -100 30.25  # the pipes come later\n"
+
+  with_tool(() => {
+    result = run_command("", input: parts + drum_lines)
+    expect result.exit_code == 0 and printed_parts(result) == """
+      Part hat: cut a blank 186.5 mm long (could be 186.3 to 186.6)
+        Bend 1: mark 12.9 and 31.2 mm, 21.3 mm pipe, bend to 94° for 90°
+        Bend 2: mark 47.1 and 65.3 mm, 21.3 mm pipe, bend to 94° for 90°, the other way
+        Bend 3: mark 121.2 and 139.4 mm, 21.3 mm pipe, bend to 94° for 90°, the other way
+        Bend 4: mark 155.3 and 173.5 mm, 21.3 mm pipe, bend to 94° for 90°
+
+      Part hood: cut a blank 275.3 mm long (could be 275.3 to 275.3)
+        Bend 1: mark 88.5 and 110.4 mm, 60.3 mm pipe, bend to 41° for 37°
+        Bend 2: mark 236.8 and 257.1 mm, 21.3 mm pipe, bend to 105° for 100°, the other way
+
+      """
+
+    usual = run_command("", input: drum_lines).stdout
+    expect result.stdout.cut_text("\nPart ").0.lines().filter(line => not usual.contains(line)) == [
+      "  100°     105°  104-105°      20.3 mm    3.9 mm",
+      "   37°      41°    40-41°      21.8 mm    1.1 mm",
+    ]
+  })
+}
+
+test "a springy bend is refused, or leaves the blank in doubt" with scenarios {
+  input = "thickness 0.4\nstretch 12%\npipes 12 300\nangles 30\ntest 12 180 170\n"
+    + "test 60.3 180 143\npart drum 900 180@300 900\npart shield 600 68@300 600\n"
+
+  with_tool(() => {
+    result = run_command("", input: input)
+    expect result.exit_code == 1 and result.stderr == "springback: 1 part can't be made: drum\n"
+    expect result.stdout.contains(
+      "186° or more     656.6 mm  90.0 mm\n  Likely too springy for 180°,"
+    )
+    expect printed_parts(result) == """
+      Part drum: REFUSED
+        Bend 1: likely too springy for 180° on the 300 mm pipe.
+
+      Part shield: cut a blank 1110.0 mm long (the tests leave this in doubt)
+        Bend 1: mark 226.7 and 883.3 mm, 300 mm pipe, bend to 250° for 68°
+
+      """
+  })
+}
+
 test "refused parts are named, and the table, the gauges and the other parts are still made"
     with scenarios {
   input = drum_lines + """
@@ -329,7 +393,7 @@ test "refused parts are named, and the table, the gauges and the other parts are
         Leg 1: 10 mm is too short. It takes 12.1 mm or more.
         Leg 2: 24 mm is too short. It takes 24.2 mm or more.
 
-      Part channel: cut a blank 74.7 mm long
+      Part channel: cut a blank 74.7 mm long (could be 74.7 to 74.8)
         Bend 1: mark 0.1 and 18.4 mm, 21.3 mm pipe, bend to 94° for 90°
         Bend 2: mark 18.6 and 36.8 mm, 21.3 mm pipe, bend to 94° for 90°
 

@@ -38,6 +38,10 @@ pub fn straights(legs: [Length], curves: [Curve]) -> List<Int> {
   List.filled_by(legs.size, at => legs[at].units * per_micrometre - curved(curves, at))
 }
 
+pub fn exact_length(legs: [Length], curves: [Curve]) -> i128 {
+  straights(legs, curves).sum(straight => i128(straight)) + curves.sum(curve => i128(curve.length))
+}
+
 pub data ShortLeg { position: Size, least: Tenths }
 
 pub fn short_legs(legs: [Length], curves: [Curve]) -> List<ShortLeg> {

@@ -1,10 +1,10 @@
-fn curve(length: F64, setback: F64) -> Curve {
+fn bent(length: F64, setback: F64) -> Curve {
   Curve { length: picometres(length), setback: picometres(setback) }
 }
 
 test "marks are measured from the first edge, and rounded only at the end" {
   // The exact distances are 27.96, 46.22, 200.54, 253.58 and 269.94.
-  expect mark_out([40, 200, 50], [curve(18.26, 12.04), curve(53.04, 33.64)]) == Blank {
+  expect mark_out([40, 200, 50], [bent(18.26, 12.04), bent(53.04, 33.64)]) == Blank {
     length: 269.9,
     marks: [Marks { start: 28.0, end: 46.2 }, Marks { start: 200.5, end: 253.6 }],
   }
@@ -12,13 +12,13 @@ test "marks are measured from the first edge, and rounded only at the end" {
 
 test "ten thousand roundings don't add up" {
   // Each bend takes 5.86 mm off, which a table would print as 5.9.
-  blank = mark_out(List.filled(10_001, Length(50)), List.filled(10_000, curve(18.22, 12.04)))
+  blank = mark_out(List.filled(10_001, Length(50)), List.filled(10_000, bent(18.22, 12.04)))
   expect blank.length == 441_450.0
   expect blank.marks.last() == Marks { start: 441_393.8, end: 441_412.0 }
 }
 
 test "curves may touch each other and the edges" {
-  curves = [curve(15.0, 10.0), curve(30.0, 20.5)]
+  curves = [bent(15.0, 10.0), bent(30.0, 20.5)]
   expect short_legs([10, 30.5, 20.5], curves).is_empty()
   expect mark_out([10, 30.5, 20.5], curves) == Blank {
     length: 45.0,
@@ -27,7 +27,7 @@ test "curves may touch each other and the edges" {
 }
 
 test "each leg that's any shorter is named, with the least that would do rounded up" {
-  expect short_legs([9.999, 30.5, 20.5], [curve(15.0, 10.0), curve(30.0, 20.501)]) == [
+  expect short_legs([9.999, 30.5, 20.5], [bent(15.0, 10.0), bent(30.0, 20.501)]) == [
     ShortLeg { position: 0, least: 10.0 },
     ShortLeg { position: 1, least: 30.6 },
     ShortLeg { position: 2, least: 20.6 },

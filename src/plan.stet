@@ -1,5 +1,6 @@
 // Works out the workshop table: fits the tests, and then tries every angle on every pipe. The parts
 // are laid out from its rows.
+import arrays
 import bitset { BitSet }
 import ./batch { Batch }
 import ./agreement { Disagreement }
@@ -20,6 +21,9 @@ pub data Bend {
   flat_length: F64,    // of the sheet that's in the curve
   setback: F64,        // how much of each leg's outside length the curve makes up
   deduction: F64?,     // what to take off the sum of the legs' outside lengths, up to a U
+
+  // The least and the greatest deduction among the fitting metals, if they can all make the bend.
+  deduction_range: (F64, F64)? = none,
 }
 
 pub type Outcome = refused | allowed(Table)
@@ -61,6 +65,35 @@ fn finished_bend(
   }
 }
 
+// The radius of the sheet's middle, once a metal that keeps this much of a bend has sprung back.
+fn released_radius(sheet: Batch, pipe: Length, kept: Int) -> F64 {
+  wrapped_radius = (F64(pipe) + F64(sheet.thickness)) / 2.0
+  wrapped_radius / (F64(kept) / F64(whole))
+}
+
+// `sprung` sums up how much of a bend the fitting metals lose on this pipe.
+fn table_row(
+  sheet: Batch,
+  pipe: Length,
+  sprung: overbend.Summary,
+  wanted: WholeAngle,
+  angles: overbend.Summary,
+) -> Bend {
+  [row, tightest, widest] = arrays.map([sprung.middle, sprung.low, sprung.high], lost => {
+    finished_bend(F64(sheet.thickness), released_radius(sheet, pipe, whole - lost), wanted, angles)
+  })
+
+  // A deduction is linear in the radius, so the two extreme metals bound it. It grows with the
+  // radius up to 114 degrees, and shrinks with it after that.
+  if angles.high < out_of_reach
+      and tightest.deduction is some(one)
+      and widest.deduction is some(other) {
+    return Bend { ..row, deduction_range: (min(one, other), max(one, other)) }
+  }
+
+  row
+}
+
 // Most of the metals need more than a full turn.
 spec fn is_too_springy(shares: [Kept], wanted: WholeAngle) -> Bool {
   2 * answers(shares, wanted).count(angle => angle > full_turn) > shares.size
@@ -92,8 +125,6 @@ fn table_for(shares: [Kept], sheet: Batch, pipe: Length) -> Table {
   // Lengths have to come from the same metal as the angles. Of two in the middle, that's the one
   // that springs back less.
   sprung = overbend.summarize(shares.map(kept => whole - kept))
-  middle_share = F64(whole - sprung.middle) / F64(whole)
-  wrapped_radius = (F64(pipe) + F64(sheet.thickness)) / 2.0
 
   var bends = List<Bend>(), too_springy = List<WholeAngle>()
   for wanted in sheet.angles_on(pipe) {
@@ -107,7 +138,7 @@ fn table_for(shares: [Kept], sheet: Batch, pipe: Length) -> Table {
     if angles.middle == out_of_reach {
       too_springy.push(wanted)
     } else {
-      bends.push(finished_bend(F64(sheet.thickness), wrapped_radius / middle_share, wanted, angles))
+      bends.push(table_row(sheet, pipe, sprung, wanted, angles))
     }
   }
 

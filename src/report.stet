@@ -104,7 +104,13 @@ fn marked_bend(position: Size, bend: PartBend, row: Bend, marked: Marks) -> Text
 }
 
 fn laid_out_section(part: Part, pattern: Pattern) -> Text {
-  var text = "Part {part.name}: cut a blank {pattern.blank.length} mm long"
+  doubt = if pattern.could_be is some((shortest, longest)) {
+    "could be {shortest} to {longest}"
+  } else {
+    "the tests leave this in doubt"
+  }
+
+  var text = "Part {part.name}: cut a blank {pattern.blank.length} mm long ({doubt})"
   for at, bend in part.bends {
     text.add("\n  {marked_bend(at, bend, pattern.rows[at], pattern.blank.marks[at])}")
   }
