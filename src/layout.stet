@@ -2,13 +2,17 @@
 import ./batch { Part, PartBend }
 import ./marks { Blank, Curve, ShortLeg, Tenths, picometres }
 import ./plan { Bend, Former }
+import ./units { Length, WholeAngle, half_turn }
 
 pub type Obstacle = refused_pipe | too_springy
 pub data BlockedBend { position: Size, obstacle: Obstacle }
 
-// `rows` has the table's row for each of the part's bends. `could_be` runs from the shortest blank
-// that the fitting metals could need to the longest, unless one of them can't make some bend.
-pub data Pattern { rows: List<Bend>, blank: Blank, could_be: (Tenths, Tenths)? }
+pub data Pattern {
+  rows: List<Bend>,  // the table's row for each of the part's bends
+  blank: Blank,
+  could_be: (Tenths, Tenths)?,  // the blank's range, unless some metal can't make a bend
+  legs_meet: List<Int?>,        // for each bend whose legs collide, how many whole millimetres out
+}
 
 pub type Layout = blocked(List<BlockedBend>) | too_short(List<ShortLeg>) | laid_out(Pattern)
 
@@ -37,6 +41,15 @@ fn blank_range(length: i128, rows: [Bend]) -> (Tenths, Tenths)? {
   (marks.nearest_tenth(shortest), marks.nearest_tenth(longest))
 }
 
+// Held past a U, two legs close in. They meet unless the shorter one's straight ends first.
+fn meeting_distance(pipe: Length, bend_to: WholeAngle, shorter_straight: Int) -> Int? {
+  if bend_to <= half_turn { return none }
+
+  half_excess = (F64(bend_to - half_turn) / 2.0).to_radians()
+  distance = picometres(F64(pipe) / 2.0 / half_excess.tan())
+  if shorter_straight > distance { distance / marks.per_millimetre } else { none }
+}
+
 pub fn make(part: Part, formers: [Former]) -> Layout {
   var rows = List<Bend>(), blocked = List<BlockedBend>()
   for position, bend in part.bends {
@@ -51,9 +64,15 @@ pub fn make(part: Part, formers: [Former]) -> Layout {
   short_legs = marks.short_legs(part.legs, curves)
   if not short_legs.is_empty() { return :too_short(short_legs) }
 
+  straights = marks.straights(part.legs, curves)
+  legs_meet = List.filled_by(rows.size, at => {
+    meeting_distance(part.bends[at].pipe, rows[at].bend_to, min(straights[at], straights[at + 1]))
+  })
+
   :laid_out(Pattern {
     rows,
     blank: marks.mark_out(part.legs, curves),
     could_be: blank_range(marks.exact_length(part.legs, curves), rows),
+    legs_meet,
   })
 }

@@ -350,6 +350,34 @@ test "bends may turn the other way, and their angles join the usual ones" with s
   })
 }
 
+test "a part is warned that its legs meet, if both are long enough" with scenarios {
+  input = drum_lines + """
+    angles 45
+    part long-u 200 180 200
+    part hook 200 -180 160
+    part body 75 90 150 90 150 90 150 90 75
+    """
+
+  with_tool(() => {
+    result = run_command("", input: input)
+    expect result.exit_code == 0 and printed_parts(result) == """
+      Part long-u: cut a blank 412.4 mm long (could be 412.3 to 412.5)
+        Bend 1: mark 187.9 and 224.4 mm, 21.3 mm pipe, bend to 188° for 180°
+          Its legs meet 152 mm from the curve while it's held.
+
+      Part hook: cut a blank 372.4 mm long (could be 372.3 to 372.5)
+        Bend 1: mark 187.9 and 224.4 mm, 21.3 mm pipe, bend to 188° for 180°, the other way
+
+      Part body: cut a blank 576.5 mm long (could be 576.3 to 576.6)
+        Bend 1: mark 62.9 and 81.2 mm, 21.3 mm pipe, bend to 94° for 90°
+        Bend 2: mark 207.1 and 225.3 mm, 21.3 mm pipe, bend to 94° for 90°
+        Bend 3: mark 351.2 and 369.4 mm, 21.3 mm pipe, bend to 94° for 90°
+        Bend 4: mark 495.3 and 513.5 mm, 21.3 mm pipe, bend to 94° for 90°
+
+      """
+  })
+}
+
 test "a springy bend is refused, or leaves the blank in doubt" with scenarios {
   input = "thickness 0.4\nstretch 12%\npipes 12 300\nangles 30\ntest 12 180 170\n"
     + "test 60.3 180 143\npart drum 900 180@300 900\npart shield 600 68@300 600\n"
@@ -366,6 +394,7 @@ test "a springy bend is refused, or leaves the blank in doubt" with scenarios {
 
       Part shield: cut a blank 1110.0 mm long (the tests leave this in doubt)
         Bend 1: mark 226.7 and 883.3 mm, 300 mm pipe, bend to 250° for 68°
+          Its legs meet 214 mm from the curve while it's held.
 
       """
   })

@@ -113,6 +113,9 @@ fn laid_out_section(part: Part, pattern: Pattern) -> Text {
   var text = "Part {part.name}: cut a blank {pattern.blank.length} mm long ({doubt})"
   for at, bend in part.bends {
     text.add("\n  {marked_bend(at, bend, pattern.rows[at], pattern.blank.marks[at])}")
+    if pattern.legs_meet[at] is some(distance) {
+      text.add("\n    Its legs meet {distance} mm from the curve while it's held.")
+    }
   }
 
   text
