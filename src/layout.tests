@@ -1,3 +1,11 @@
+import ./batch { Batch }
+import ./formers
+import ./metals
+import ./plain { Arc, Metal }
+import ./report
+import ./samples
+import ./units { short }
+
 test meeting_distance {
   20, 180, picometres(100_000.0)       => none
   20, 181, picometres(1145.9)          => 1145  // They meet at 1145.89.
@@ -7,4 +15,183 @@ test meeting_distance {
   100_000, 270, picometres(50_000.001) => 50_000
   100_000, 360, picometres(0.001)      => 0
   20, 360, 0                           => none
+}
+
+// What the plain solver makes of a bend. `deductions` has every metal's.
+data PlainBend { bend_to: Int, is_in_doubt: Bool, arc: Arc, deductions: List<F64> }
+
+fn plain_bend(sheet: Batch, candidates: [Metal], bend: PartBend) -> PlainBend {
+  stretch = plain.stretch(sheet.thickness, bend.pipe)
+  shares = candidates.map(metal => plain.kept(metal, stretch)).sorted()
+  arcs = shares.map(share => plain.arc(sheet.thickness, bend.pipe, share, bend.angle))
+  (_, bend_to, high) = plain.summary(shares.map(share => plain.overbend(share, bend.angle)))
+  PlainBend {
+    bend_to,
+    is_in_doubt: high > 360,
+    arc: arcs[arcs.size / 2],
+    deductions: arcs.map(arc => 2.0 * arc.setback - arc.length),
+  }
+}
+
+fn setbacks(bends: [PlainBend], leg: Size) -> F64 {
+  (bends.get(leg - 1)?.arc.setback else 0.0) + (bends.get(leg)?.arc.setback else 0.0)
+}
+
+// The lines that should follow "REFUSED".
+fn plain_reasons(sheet: Batch, part: Part, bends: [PlainBend], advice: Str) -> List<Text> {
+  var reasons = List<Text>()
+  for at, bend in part.bends {
+    pipe = "the {short(bend.pipe)} mm pipe"
+    stretch = formers.stretch_percent(sheet.thickness, bend.pipe)
+    if stretch > sheet.limit {
+      reasons.push("  Bend {at + 1}: {pipe} would stretch the surface {short(stretch)}%. {advice}")
+    } else if bends[at].bend_to > 360 {
+      reasons.push("  Bend {at + 1}: likely too springy for {bend.angle}° on {pipe}.")
+    }
+  }
+
+  if not reasons.is_empty() { return reasons }
+
+  for at, leg in part.legs {
+    if F64(leg) < setbacks(bends, at) {
+      least = ((10.0 * setbacks(bends, at)).ceil() / 10.0).to_fixed(1)
+      reasons.push("  Leg {at + 1}: {short(leg)} mm is too short. It takes {least} mm or more.")
+    }
+  }
+
+  reasons
+}
+
+fn plain_section(part: Part, bends: [PlainBend]) -> Text {
+  straights = List.filled_by(part.legs.size, at => F64(part.legs[at]) - setbacks(bends, at))
+  var lines = "", reached = straights[0], low = F64(part.legs[0]), high = F64(part.legs[0])
+  for at, bend in part.bends {
+    found = bends[at]
+    lines.add("\n  Bend {at + 1}: mark {reached.to_fixed(1)} and ")
+    reached += found.arc.length
+    lines.add("{reached.to_fixed(1)} mm, {short(bend.pipe)} mm pipe, ")
+    lines.add("bend to {found.bend_to}° for {bend.angle}°")
+    if bend.is_reversed { lines.add(", the other way") }
+
+    meet = F64(bend.pipe) / 2.0 / (F64(found.bend_to - 180).to_radians() / 2.0).tan()
+    if found.bend_to > 180 and straights[at] > meet and straights[at + 1] > meet {
+      lines.add("\n    Its legs meet {meet.floor()} mm from the curve while it's held.")
+    }
+
+    reached += straights[at + 1]
+    deductions = found.deductions.sorted_by(deduction => deduction)
+    low += F64(part.legs[at + 1]) - deductions[deductions.size - 1]
+    high += F64(part.legs[at + 1]) - deductions[0]
+  }
+
+  doubt = if bends.any(found => found.is_in_doubt) {
+    "the tests leave this in doubt"
+  } else {
+    "could be {low.to_fixed(1)} to {high.to_fixed(1)}"
+  }
+
+  "Part {part.name}: cut a blank {reached.to_fixed(1)} mm long ({doubt}){lines}"
+}
+
+// Cuts and marks the sheet as the section says, and measures the legs.
+fn expect_true_legs(section: Str, part: Part, bends: [PlainBend]) {
+  var places: List<Str> = ["0"]
+  for line in section.lines() {
+    if line.words().list() is ["Bend", _, "mark", start, "and", end, ..] {
+      places.extend([start, end])
+    }
+  }
+
+  places.push(section.words().list()[5])
+  along = places.map(place => place.to_float() else panic("{place} isn't a number"))
+  for at in 1..along.size { expect along[at - 1] <= along[at] }
+  for at, leg in part.legs {
+    expect (along[2 * at + 1] - along[2 * at] + setbacks(bends, at) - F64(leg)).abs() <= 0.1
+  }
+}
+
+fn expect_plain_parts(sheet: Batch, catalogue: [metals.Family]) {
+  candidates = plain.fitting(catalogue, sheet)
+  if candidates.is_empty() { return }
+
+  printed = report.workshop_table(sheet, plan.make(sheet, catalogue))
+  sections = printed.trim_suffix("\n").split_text("\n\n").list()
+  advice = printed.cut_text("mm pipe: REFUSED").1.map(rest => "{rest.lines()[1].trim()}") else ""
+  for at, section in sections.last_items(sheet.parts.size) {
+    part = sheet.parts[at]
+    bends = part.bends.map(bend => plain_bend(sheet, candidates, bend))
+    reasons = plain_reasons(sheet, part, bends, advice)
+    if reasons.is_empty() {
+      expect section == plain_section(part, bends)
+      expect_true_legs(section, part, bends)
+    } else {
+      expect section == "Part {part.name}: REFUSED\n{reasons.join("\n")}"
+    }
+  }
+}
+
+test "generated parts are printed as the plain solver lays them out, and come out true" (
+  _seed: u16,
+) {
+  catalogue = metals.spread(5, 100)
+  expect_plain_parts(samples.any_batch_with_parts(catalogue), catalogue)
+}
+
+test "so are a part with every angle, and parts with several things wrong" {
+  zigzag = List.filled_by(180, i => " {i + 1} 120.04 -{180 - i}@40 130.049").join("")
+  sheet = batch.parse("""
+    thickness 1
+    stretch 5%
+    pipes 6 20 40 150 400
+    test 20 90 80
+    part zigzag 50{zigzag}
+    part blocked 1 90 1 -180@400 1 90@6 1
+    part stubs 1 90 500 -20 1
+    part one-in-doubt 900 90 900 90@150 900
+    part elastic 9000 1@400 9000
+    """)
+
+  expect_plain_parts(sheet, metals.spread(5, 100))
+}
+
+test "a leg of the least that's asked for will do, and 0.1 mm less won't" (_seed: u16) {
+  catalogue = metals.spread(5, 100)
+  sheet = samples.any_batch_with_parts(catalogue)
+  worked = plan.make(sheet, catalogue) catch _ { return }
+  var part = copy sheet.parts[0]
+  for edit leg in part.legs { leg = 0.001 }
+
+  :too_short(legs) = make(part, worked.formers) else return
+  for leg in legs {
+    part.legs[leg.position] = Length(units.Millimetres.units(100 * leg.least.units))
+  }
+
+  expect make(part, worked.formers) is :laid_out(_)
+
+  leg = legs.first_where(leg => leg.least > 0.1) else return
+  part.legs[leg.position] -= 0.1
+  expect make(part, worked.formers) == :too_short([leg])
+}
+
+test "any numbers in range give a part an answer" (
+  thickness: Length,
+  pipe: Length,
+  angle: units.PartAngle,
+  legs: [Length; 3],
+) {
+  bend = "{angle}@{pipe}"
+  sheet = batch.parse("""
+    thickness {thickness}
+    stretch 100%
+    tolerance 360
+    pipes {pipe}
+    test 20 90 85
+    part any {legs[0]} {bend} {legs[1]} -{bend} {legs[2]}
+    """)
+
+  worked = plan.make(sheet, metals.spread(4, 40))
+  expect report.workshop_table(sheet, worked).contains("\n\nPart any: ")
+  if worked.layouts[0] is :laid_out(pattern) and pattern.could_be is some((shortest, longest)) {
+    expect shortest <= pattern.blank.length <= longest
+  }
 }

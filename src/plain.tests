@@ -1,5 +1,6 @@
 // The plain solver: one metal at a time, with no lanes and no clever searches. The tests compare
 // the program with it, so it calls none of the program's functions.
+import math { pi }
 import ./batch { Batch, TestBend }
 import ./metals { Family }
 import ./units { Length, Tolerance, WholeAngle }
@@ -79,4 +80,17 @@ pub fn wanted_angles(sheet: Batch, pipe: Length) -> List<WholeAngle> {
 pub fn angles(candidates: [Metal], sheet: Batch, pipe: Length) -> List<(Int, Int, Int)> {
   shares = candidates.map(metal => kept(metal, stretch(sheet.thickness, pipe)))
   wanted_angles(sheet, pipe).map(wanted => summary(shares.map(share => overbend(share, wanted))))
+}
+
+// A finished curve's length, and how much of each leg it makes up, in millimetres.
+pub data Arc { length: F64, setback: F64 }
+
+pub fn arc(thickness: Length, pipe: Length, share: Int, wanted: Int) -> Arc {
+  radius = (F64(pipe) + F64(thickness)) * 32_768.0 / F64(share)
+  outside = radius + F64(thickness) / 2.0
+  turn = pi * F64(wanted) / 180.0
+  Arc {
+    length: radius * turn,
+    setback: if wanted >= 90 { outside } else { outside * turn.sin() / (1.0 + turn.cos()) },
+  }
 }
