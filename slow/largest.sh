@@ -1,8 +1,9 @@
 #!/bin/sh
-# Runs $PROGRAM on 100 pipes and 10,000 tests. An unoptimized build takes over a minute.
+# Runs $PROGRAM on 100 pipes, 10,000 tests and a million bends. An unoptimized build takes over a
+# minute.
 set -eu
 large=$(cd "$(dirname "$0")/../test" && pwd)/large.sh
 folder=$(mktemp -d)
 trap 'rm -r "$folder"' EXIT
 cd "$folder"
-"$large" 100 10000
+"$large" 100 10000 1000000

@@ -1,8 +1,9 @@
 #!/bin/sh
-# large.sh [PIPES TESTS] runs $PROGRAM on more than any workshop has.
+# large.sh [PIPES TESTS BENDS] runs $PROGRAM on more than any workshop has.
 set -eu
 pipes=${1:-10}
 tests=${2:-1000}
+bends=${3:-100000}
 
 # Every angle on each pipe, with a tolerance so wide that all the metals stay in the search.
 {
@@ -24,3 +25,17 @@ code=0
 "$PROGRAM" many.txt > out 2> err || code=$?
 [ "$code" = 1 ]
 grep -q 'repeat or remove line 4\.' out
+
+# One part with many bends between the longest legs, and as many parts again that are refused.
+{
+  printf 'thickness 1\nstretch 10%%\npipes 20\ntest 20 90 85\npart long 100000'
+  seq "$bends" | sed 's/.*/ 90 100000/' | tr -d '\n'
+  echo
+  seq "$bends" | sed 's/.*/part p& 1 90 50/'
+} > parts.txt
+code=0
+"$PROGRAM" parts.txt > out 2> err || code=$?
+[ "$code" = 1 ]
+[ "$(grep -c '^  Bend [0-9]*: mark' out)" = "$bends" ]
+[ "$(grep -c '^Part p[0-9]*: REFUSED' out)" = "$bends" ]
+grep -q ", p$bends\$" err
