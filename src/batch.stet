@@ -27,6 +27,14 @@ pub data Batch {
 
 // The angles in a pipe's table: the batch's own, and those that parts ask of this pipe.
 pub fn Batch.angles_on(self, pipe: Length) -> List<WholeAngle> {
+  claim if @parts.is_empty() { result == @angles }
+  claim every angle: WholeAngle {
+    result.has(angle)
+      == (@angles.has(angle) or any part in @parts {
+        any bend in part.bends { bend.pipe == pipe and bend.angle == angle }
+      })
+  }
+
   var angles = copy @angles
   for part in @parts {
     for bend in part.bends {

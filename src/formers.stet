@@ -60,6 +60,14 @@ pub fn advice(thickness: Length, limit: StretchLimit, pipes: [Length]) -> Advice
 // The pipe for a part's bend that names none: the smallest that's allowed, or else the largest.
 pub fn usual_pipe(thickness: Length, limit: StretchLimit, pipes: [Length]) -> Length {
   require not pipes.is_empty()
+  claim pipes.has(result)
+  claim every pipe in pipes {
+    if overstretches(thickness, limit, result.units) {
+      pipe <= result
+    } else {
+      overstretches(thickness, limit, pipe.units) == (pipe < result)
+    }
+  }
 
   match advice(thickness, limit, pipes) {
     :use_pipe(pipe) => pipe

@@ -16,8 +16,19 @@ pub data Pattern {
 
 pub type Layout = blocked(List<BlockedBend>) | too_short(List<ShortLeg>) | laid_out(Pattern)
 
+// The row is in the table of this bend's pipe, and is for this bend's angle.
+pub spec fn is_row_for(row: Bend, bend: PartBend, formers: [Former]) -> Bool {
+  row.wanted == bend.angle and any former in formers {
+    former.pipe == bend.pipe
+      and former.outcome is :allowed(found)
+      and any listed in found.bends { identical(listed, row) }
+  }
+}
+
 // Fails with an Obstacle if the table has no row for this bend.
 fn row_for(bend: PartBend, formers: [Former]) -> Bend {
+  claim if succeeds { is_row_for(result, bend, formers) }
+
   former = formers.first_where(former => former.pipe == bend.pipe)
     else panic("a part uses only the batch's pipes")
   :allowed(found) = former.outcome else fail Obstacle.refused_pipe
@@ -50,9 +61,22 @@ fn meeting_distance(pipe: Length, bend_to: WholeAngle, shorter_straight: Int) ->
   if shorter_straight > distance { distance / marks.per_millimetre } else { none }
 }
 
+// Each bend has its own table's row, and with those rows' curves the blank makes the part.
+pub spec fn is_pattern_of(pattern: Pattern, part: Part, formers: [Former]) -> Bool {
+  pattern.rows.size == part.bends.size
+    and (every at, bend in part.bends { is_row_for(pattern.rows[at], bend, formers) })
+    and marks.is_true_to(pattern.blank, part.legs, pattern.rows.map(curve_of))
+}
+
 pub fn make(part: Part, formers: [Former]) -> Layout {
+  claim if result is :laid_out(pattern) { is_pattern_of(pattern, part, formers) }
+
   var rows = List<Bend>(), blocked = List<BlockedBend>()
   for position, bend in part.bends {
+    invariant if blocked.is_empty() {
+      rows.size == position and every at, row in rows { is_row_for(row, part.bends[at], formers) }
+    }
+
     rows.push(row_for(bend, formers)) catch obstacle {
       blocked.push(BlockedBend { position, obstacle })
     }

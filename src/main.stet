@@ -6,6 +6,7 @@ import system
 import ./batch
 import ./formers { overstretches }
 import ./gauges
+import ./layout
 import ./metals
 import ./plan
 import ./report
@@ -156,6 +157,21 @@ spec fn was_planned(sheet: batch.Batch, worked: plan.Plan) -> Bool {
 // The table and the gauges both show that plan.
 claim before report.workshop_table(sheet, worked) { was_planned(sheet, worked) }
 claim before gauges.document(sheet, worked) { was_planned(sheet, worked) }
+
+// A part that's given a blank is one of the batch's, and comes out as it was asked for.
+claim before report.laid_out_section(part, pattern) {
+  last plan.make(sheet, _) returned made
+    and sheet.parts.has(part)
+    and layout.is_pattern_of(pattern, part, made.formers)
+}
+
+// No bend is marked past the stretch limit, or with any row but its own table's.
+claim before report.marked_bend(_, bend, row, _) {
+  is_within_limit(bend.pipe)
+    and (last plan.make returned made and layout.is_row_for(row, bend, made.formers))
+}
+
+claim never uses report.marked_bend except [report.laid_out_section]
 
 // The contradictions that are reported are real ones, in the batch that was read.
 claim before report.contradictions(sheet, found) {

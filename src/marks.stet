@@ -31,9 +31,29 @@ fn curved(curves: [Curve], leg: Size) -> Picometres {
   before + after
 }
 
+spec fn setback_at(curves: [Curve], position: Int) -> Int {
+  if curves.get(position) is some(curve) { curve.setback } else { 0 }
+}
+
+// How long a leg is, in picometres, if it has this much straight sheet between its curves.
+spec fn measured(curves: [Curve], leg: Int, straight: Int) -> Int {
+  setback_at(curves, leg - 1) + straight + setback_at(curves, leg)
+}
+
+// A leg of this many micrometres can't hold its curves.
+spec fn is_too_short(curves: [Curve], leg: Int, micrometres: Int) -> Bool {
+  1_000_000 * micrometres < measured(curves, leg, 0)
+}
+
+pub spec fn has_room(legs: [Length], curves: [Curve]) -> Bool {
+  every at, leg in legs { not is_too_short(curves, at, leg.units) }
+}
+
 // What's left of each leg between its curves. It's negative if the leg is too short.
 pub fn straights(legs: [Length], curves: [Curve]) -> List<Int> {
   require legs.size == curves.size + 1
+  claim result.size == legs.size
+  claim every at, leg in legs { measured(curves, at, result[at]) == 1_000_000 * leg.units }
 
   List.filled_by(legs.size, at => legs[at].units * per_micrometre - curved(curves, at))
 }
@@ -45,6 +65,16 @@ pub fn exact_length(legs: [Length], curves: [Curve]) -> i128 {
 pub data ShortLeg { position: Size, least: Tenths }
 
 pub fn short_legs(legs: [Length], curves: [Curve]) -> List<ShortLeg> {
+  claim result.is_empty() == has_room(legs, curves)
+
+  // A leg that's named is too short. Its least would do, and 0.1 mm less wouldn't.
+  claim every named in result {
+    legs.get(named.position) is some(leg)
+      and is_too_short(curves, named.position, leg.units)
+      and not is_too_short(curves, named.position, 100 * named.least.units)
+      and is_too_short(curves, named.position, 100 * named.least.units - 100)
+  }
+
   var found = List<ShortLeg>()
   for position, straight in straights(legs, curves) {
     if straight < 0 {
@@ -61,8 +91,40 @@ pub data Marks { start: Tenths, end: Tenths }
 
 pub data Blank { length: Tenths, marks: List<Marks> }
 
-// No leg may be too short.
+// These are in picometres.
+spec fn is_within_a_tenth(made: Int, wanted: Int) -> Bool { (made - wanted).abs() < 100_000_000 }
+
+// A leg that's straight from one place on the blank to another comes out as it was asked for.
+spec fn is_true_leg(curves: [Curve], leg: Int, asked: Length, from: Tenths, to: Tenths) -> Bool {
+  straight = 100_000_000 * (to.units - from.units)
+  straight >= 0 and is_within_a_tenth(measured(curves, leg, straight), 1_000_000 * asked.units)
+}
+
+spec fn start_of_leg(marks: [Marks], leg: Int) -> Tenths {
+  if marks.get(leg - 1) is some(before) { before.end } else { 0 }
+}
+
+// Cut and marked like this, every leg and curve comes out within 0.1 mm, and no mark runs backwards
+// or off the blank.
+pub spec fn is_true_to(blank: Blank, legs: [Length], curves: [Curve]) -> Bool {
+  blank.marks.size == curves.size
+    and (every at, marked in blank.marks {
+      0 <= marked.start <= marked.end <= blank.length
+        and is_within_a_tenth(
+          100_000_000 * (marked.end.units - marked.start.units),
+          curves[at].length,
+        )
+    })
+    and every at, leg in legs {
+      end = if blank.marks.get(at) is some(after) { after.start } else { blank.length }
+      is_true_leg(curves, at, leg, start_of_leg(blank.marks, at), end)
+    }
+}
+
 pub fn mark_out(legs: [Length], curves: [Curve]) -> Blank {
+  proved require has_room(legs, curves)
+  claim is_true_to(result, legs, curves)
+
   flats = straights(legs, curves)
   var marks = List<Marks>(), reached = i128(flats[0])
   for at, curve in curves {

@@ -236,6 +236,15 @@ pub fn make(sheet: Batch, catalogue: [Family]) -> Plan {
     result.advice == formers.advice(sheet.thickness, sheet.limit, sheet.pipes)
   }
 
+  claim if succeeds { result.layouts.size == sheet.parts.size }
+  claim if succeeds {
+    every at, part in sheet.parts {
+      if result.layouts.get(at) is some(:laid_out(pattern)) {
+        layout.is_pattern_of(pattern, part, result.formers)
+      }
+    }
+  }
+
   fitting = fit_tests(sheet, catalogue)
   tables = sheet.pipes.map(pipe => { Former { pipe, outcome: outcome(fitting, sheet, pipe) } })
   Plan {

@@ -104,6 +104,11 @@ fn marked_bend(position: Size, bend: PartBend, row: Bend, marked: Marks) -> Text
 }
 
 fn laid_out_section(part: Part, pattern: Pattern) -> Text {
+  // Each line has its own bend's marks.
+  claim before marked_bend(at, bend, _, marked) {
+    part.bends.get(at) == bend and pattern.blank.marks.get(at) == marked
+  }
+
   doubt = if pattern.could_be is some((shortest, longest)) {
     "could be {shortest} to {longest}"
   } else {
