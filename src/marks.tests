@@ -33,3 +33,8 @@ test "each leg that's any shorter is named, with the least that would do rounded
     ShortLeg { position: 2, least: 20.6 },
   ]
 }
+
+test "a float's noise doesn't part curves that touch, or make them overlap" {
+  setback = each(0.1 + 0.2, 0.3 * F64(45).to_radians().tan())
+  expect straights([0.3, 0.6, 0.3], [bent(0.4, setback), bent(0.4, setback)]) == [0, 0, 0]
+}

@@ -145,3 +145,11 @@ test "so they are when just two metals fit, which need 327 and 333 degrees" {
   expect plan.fitting == 2 and found.bends[0].low == 327 and found.bends[0].high == 333
   expect_lengths_match_angles(sheet, pair)
 }
+
+test "a deduction has a range until some metal needs more than a full turn" {
+  sheet = batch.parse("thickness 1\nstretch 5%\npipes 20\ntest 20 90 85")
+  (most_lost, high) = each((49_152, 360), (49_200, 361), (whole, 361))
+  sprung = overbend.Summary { low: 16_384, middle: 32_768, high: most_lost }
+  row = table_row(sheet, 20, sprung, 90, overbend.Summary { low: 120, middle: 180, high })
+  expect (row.deduction_range is none) == (high == 361)
+}
