@@ -1,7 +1,7 @@
 # Notes
 
 ## Open questions about the spec
-None.
+- **Should a refused bend's advice look at its own angle?** It repeats the table's advice, as the ticket asks. So a 180° bend can be told to use a pipe that's too springy for 180°, and is refused again once it's moved there.
 
 ## Rules that must always hold
 1. I'm never given an angle or a gauge for a bend that would stretch the surface past my limit, and no pipe within the limit is refused.

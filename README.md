@@ -1,7 +1,7 @@
 # springback
 
 Learns how springy a batch of scrap sheet is from a few test bends, and prints how far to overbend
-it around each of your pipes, with flat lengths and printable gauges.
+it around each of your pipes, with flat lengths and printable gauges. It also lays out whole parts.
 
     stet build -o tmp/springback
     tmp/springback examples/drum.txt
@@ -40,6 +40,28 @@ Open the gauges in a browser, and print them at 100%. If tests contradict each o
 and there's no table. The exit code is 0 for a table, 1 if the tests or the pipes allow none, 2 for
 bad input and 3 if output couldn't be written.
 
+## Laying out a part
+Add a line for each part, with a one-word name of its own, and then its legs and bends in turn:
+
+    part tray 40 90 200 90@60.3 50
+
+Measure a leg to where the outer faces would meet, or past 90°, to the outside of the curve. A bend
+is 1 to 180 whole degrees, with a minus if it turns the other way. `@` names one of your `pipes`.
+Without it you get the smallest within the stretch limit, or the largest if none is. Each pipe's
+table and gauge gain the angles that parts ask of it, and the parts are printed last:
+
+    Part tray: cut a blank 268.7 mm long (could be 268.5 to 268.9)
+      Bend 1: mark 27.9 and 46.2 mm, 21.3 mm pipe, bend to 94° for 90°
+      Bend 2: mark 199.8 and 253.0 mm, 60.3 mm pipe, bend to 99° for 90°
+
+- The marks are where each curve starts and ends. Measure them all from the first leg's free edge.
+- **could be** adds up each bend's extremes among the metals that fit. If a bend's row says "or
+  more", the length is said to be in doubt instead.
+- If a bend is held past 180° and its two straight legs are long enough to meet, you're told how
+  far from the curve. **No other collision is checked.**
+- A part is refused if a bend's pipe is, if a bend is likely too springy, or else if a leg is too
+  short for its curves. Everything else is still made, but the exit code is 1.
+
 ## How it works
 There are 66,560 possible metals, each with a strength and a rate of hardening, and each is a stack
 of thin layers in one SIMD lane (src/metals.stet). The lanes repeat your tests, and then search for
@@ -51,8 +73,8 @@ within the tolerance and another 0.2°. That covers the gaps for a springback of
 pipes of 4 to 200 mm. Allow 1% of any further springback in your tolerance.
 
 The model assumes that the sheet lies snug on the pipe with its legs straight, as when a block
-follows it round, and that its middle keeps its length. It knows nothing of grain, or of long legs
-meeting past 180°. It hasn't been compared with real sheet, so try one bend before you cut a batch.
+follows it round, and that its middle keeps its length. It knows nothing of grain. It hasn't been
+compared with real sheet, so try one bend before you cut a batch.
 
 ## What's proved, and what's tested
 Each of these is proved for every batch, and is followed by where its proof stops.
@@ -79,6 +101,13 @@ Each of these is proved for every batch, and is followed by where its proof stop
   angles from its own pipe's table, and splitting them into pages loses and repeats none. If you ask
   for gauges, no row is printed until they're saved. That every page is drawn, and how it looks, is
   only tested.
+- **A part's marks.** Cut and marked to the rounded numbers, every leg and curve comes out within
+  0.1 mm, however many bends there are. No mark runs backwards or off the blank. This takes each
+  curve's size as given. Working out those sizes, and printing the numbers, are only tested.
+- **A part's bends.** No bend is marked on a pipe that's past the stretch limit, and each takes its
+  "bend to" from its own pipe's row for its angle. A pipe's table tries the batch's angles and those
+  that parts ask of it, and no others. It's only tested that a part is refused just when it has to
+  be, and for the reasons given.
 
 The proofs start from the batch as it was read. They don't show that the program finishes: the
 indexes and sums that aren't proved safe are checked at run time, and a bad one would stop it.
@@ -96,6 +125,8 @@ The tests cover the rest:
 - The tests that are named as contradictory are compared with a search of every group of tests.
 - A flat length is what lay on the pipe at "bend to", and each deduction agrees with a drawing.
 - The printed rows, ranges, suggestions and contradictions are read back, on generated batches.
+- Generated parts print exactly as a plain layout does (src/layout.tests), with their ranges,
+  warnings and refusals, and their legs are measured from the printed marks.
 - The gauges have one line for each printed row, at its angle. Their markup is at full size, with a
   100 mm bar, and fits A4 and Letter. No test uses a browser or a printer, so measure the bar.
 - A batch file is read exactly, and a bad line is named.
