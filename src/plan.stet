@@ -1,6 +1,5 @@
 // Works out the workshop table: fits the tests, and then tries every angle on every pipe. The parts
 // are laid out from its rows.
-import arrays
 import bitset { BitSet }
 import ./batch { Batch }
 import ./agreement { Disagreement }
@@ -65,10 +64,10 @@ fn finished_bend(
   }
 }
 
-// The radius of the sheet's middle, once a metal that keeps this much of a bend has sprung back.
-fn released_radius(sheet: Batch, pipe: Length, kept: Int) -> F64 {
+// The radius of the sheet's middle, once a metal that loses this much of a bend has sprung back.
+fn released_radius(sheet: Batch, pipe: Length, lost: Int) -> F64 {
   wrapped_radius = (F64(pipe) + F64(sheet.thickness)) / 2.0
-  wrapped_radius / (F64(kept) / F64(whole))
+  wrapped_radius / (F64(whole - lost) / F64(whole))
 }
 
 // `sprung` sums up how much of a bend the fitting metals lose on this pipe.
@@ -79,19 +78,16 @@ fn table_row(
   wanted: WholeAngle,
   angles: overbend.Summary,
 ) -> Bend {
-  [row, tightest, widest] = arrays.map([sprung.middle, sprung.low, sprung.high], lost => {
-    finished_bend(F64(sheet.thickness), released_radius(sheet, pipe, whole - lost), wanted, angles)
-  })
+  thickness = F64(sheet.thickness)
+  row = finished_bend(thickness, released_radius(sheet, pipe, sprung.middle), wanted, angles)
+  if angles.high == out_of_reach { return row }
 
   // A deduction is linear in the radius, so the two extreme metals bound it. It grows with the
   // radius up to 114 degrees, and shrinks with it after that.
-  if angles.high < out_of_reach
-      and tightest.deduction is some(one)
-      and widest.deduction is some(other) {
-    return Bend { ..row, deduction_range: (min(one, other), max(one, other)) }
-  }
-
-  row
+  tightest = finished_bend(thickness, released_radius(sheet, pipe, sprung.low), wanted, angles)
+  widest = finished_bend(thickness, released_radius(sheet, pipe, sprung.high), wanted, angles)
+  (some(one), some(other)) = (tightest.deduction, widest.deduction) else return row
+  Bend { ..row, deduction_range: (min(one, other), max(one, other)) }
 }
 
 // Most of the metals need more than a full turn.
