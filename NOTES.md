@@ -1,7 +1,7 @@
 # Notes
 
 ## Open questions about the spec
-- **Should a refused bend's advice look at its own angle?** It repeats the table's advice, as the ticket asks. So a 180° bend can be told to use a pipe that's too springy for 180°, and is refused again once it's moved there.
+- **Should a curve that's refused for stretch point to another pipe?** The ticket asks only for the reason, but SPEC.md and rule 2 ask for a larger pipe, so the line ends with the table's advice. That pipe leaves a wider curve than the one asked for.
 
 ## Rules that must always hold
 1. I'm never given an angle or a gauge for a bend that would stretch the surface past my limit, and no pipe within the limit is refused.
@@ -14,6 +14,8 @@
 8. Cut and marked as printed, with the table's curves, every leg of a part comes out within 0.1 mm of what I asked, however many bends there are. Marks never run backwards or off the blank.
 9. No part is laid out past my stretch limit, and each of its "bend to" angles is the one in its pipe's table and gauge.
 10. Parts only add the angles that they ask of a pipe. A batch without parts gets the table and gauges of its listed or usual angles.
+11. A curve's pipe leaves at least the radius that I asked for, and one 0.1 mm smaller wouldn't.
+12. Curves change nothing in the table, the parts, the gauges or the exit code.
 
 ## Other rules that a user would notice
 - A bend that stretches the surface exactly to the limit is allowed. Stretch is printed rounded up to 0.1%.
@@ -34,4 +36,8 @@
 - A part's numbers are read as on other lines, so `+90` is 90, and `@60.300` is the 60.3 mm pipe. A pipe that isn't listed is reported only once the rest of the file is right.
 - A part's worked-out lengths always have one decimal, as in "It takes 24.0 mm or more".
 - A refused bend's line doesn't say which way it turns.
+- A part's bend on a refused pipe repeats the table's advice, whatever its angle.
 - Whether a leg is too short, or meets the next, goes by the lengths before they're rounded.
+- A pipe that leaves exactly a curve's radius is large enough. No curve's pipe is under 0.1 mm.
+- A curve whose pipe is past the stretch limit is refused for that, even if it's too springy as well. It's never moved to a larger pipe.
+- A curve's line never asks for another test, and never brings the legend to a table with no rows.
