@@ -14,6 +14,9 @@ pub data PartBend { angle: PartAngle, is_reversed: Bool, pipe: Length }
 pub data Part { name: Text, legs: List<Length>, bends: List<PartBend> }
   where legs.size == bends.size + 1
 
+// The radius is the inside one, after letting go.
+pub data WantedCurve { radius: Length, angle: WholeAngle }
+
 // `pipes` and `angles` are sorted, and have no repeats. The parts use only those pipes.
 pub data Batch {
   thickness: Length,
@@ -23,6 +26,7 @@ pub data Batch {
   angles: List<WholeAngle>,
   tests: List<TestBend>,
   parts: List<Part> = [],
+  curves: List<WantedCurve> = [],
 } where not tests.is_empty()
 
 // The angles in a pipe's table: the batch's own, and those that parts ask of this pipe.
@@ -127,6 +131,13 @@ fn Entry.test_bend(self) -> TestBend {
   TestBend { line: @line, pipe: @length(pipe), bent_to: bent, sprang_to: @reading(sprang_to) }
 }
 
+fn Entry.curve(self) -> WantedCurve {
+  [radius, angle] =
+    @values else fail @mistake("curve takes two numbers: the inside radius and the angle")
+
+  WantedCurve { radius: @length(radius), angle: @whole_angle(angle) }
+}
+
 // A part as it's written. Its pipes are settled last, since they may be listed further down.
 data Sketch { line: Int, legs: List<Length>, bends: List<SketchedBend> }
 data SketchedBend { angle: PartAngle, is_reversed: Bool, pipe: Length? }
@@ -177,7 +188,7 @@ fn missing(what: Str) -> Mistake {
 pub fn parse(text: Str) -> Batch {
   var thickness: Length? = none, limit: StretchLimit? = none, tolerance: Tolerance? = none
   var pipes = List<Length>(), angles = List<WholeAngle>(), tests = List<TestBend>()
-  var sketches = Map<Text, Sketch>()
+  var sketches = Map<Text, Sketch>(), curves = List<WantedCurve>()
 
   for entry in entries(text) {
     keyword = entry.keyword
@@ -191,6 +202,7 @@ pub fn parse(text: Str) -> Batch {
       "pipes" => for word in entry.values { pipes.push(entry.length(word)) }
       "angles" => for word in entry.values { angles.push(entry.whole_angle(word)) }
       "test" => tests.push(entry.test_bend())
+      "curve" => curves.push(entry.curve())
       "part" => {
         (name, sketch) = entry.sketch()
         if sketches.has(name) { fail entry.mistake("there's already a part named '{name}'") }
@@ -198,7 +210,7 @@ pub fn parse(text: Str) -> Batch {
       }
       else => {
         fail entry.mistake(
-          "'{keyword}' isn't thickness, stretch, pipes, test, angles, tolerance or part"
+          "'{keyword}' isn't thickness, stretch, pipes, test, angles, tolerance, curve or part"
         )
       }
     }
@@ -222,6 +234,7 @@ pub fn parse(text: Str) -> Batch {
     pipes,
     angles: if angles.is_empty() { usual_angles } else { angles },
     tests,
+    curves,
   }
 
   usual_pipe = formers.usual_pipe(sheet.thickness, sheet.limit, sheet.pipes)

@@ -134,11 +134,36 @@ test "a bend is a whole angle from 1 to 180, either way" {
   expect mistake_in("part a 40 {word} 50").starts_with("1: '{word}' isn't a bend")
 }
 
-test "an unknown keyword's message mentions parts" {
-  expect mistake_in("parts a 40 90 50").ends_with("tolerance or part")
+test "an unknown keyword's message mentions curves and parts" {
+  expect mistake_in("parts a 40 90 50").ends_with("tolerance, curve or part")
 }
 
 test "a pipe gains just the angles that are asked of it, without their signs" {
   sheet = parse(smallest + "pipes 30 40\nangles 45 90\npart a 9 -70 9 70 9 90 9\npart b 9 10@30 9")
   expect sheet.pipes.map(pipe => sheet.angles_on(pipe)) == [[45, 70, 90], [10, 45, 90], [45, 90]]
+}
+
+test "curves are read exactly, in order and with their repeats" (a: WantedCurve, b: WantedCurve) {
+  lines = [a, b, a].map(curve => "curve {curve.radius} {curve.angle} # a strap\n")
+  expect parse(lines[0] + smallest + lines[1] + lines[2])
+    == Batch { ..parse("\n" + smallest), curves: [a, b, a] }
+}
+
+test "a bad curve's line is named" {
+  (values, start) = each(
+    ("", "curve takes two numbers"),
+    ("50", "curve takes two numbers"),
+    ("50 90 45", "curve takes two numbers"),
+    ("0 90", "'0' isn't a length"),
+    ("-50 90", "'-50' isn't a length"),
+    ("50.0001 90", "'50.0001' isn't a length"),
+    ("100000.001 90", "'100000.001' isn't a length"),
+    ("50 0", "'0' isn't a whole number"),
+    ("50 -90", "'-90' isn't a whole number"),
+    ("50 361", "'361' isn't a whole number"),
+    ("50 22.5", "'22.5' isn't a whole number"),
+    ("50 90@20", "'90@20' isn't a whole number"),
+  )
+
+  expect mistake_in("{smallest}curve 50 90\ncurve {values}").starts_with("6: {start}")
 }
