@@ -3,7 +3,7 @@
 import math { pi }
 import ./batch { Batch, TestBend }
 import ./metals { Family }
-import ./units { Length, Tolerance, WholeAngle }
+import ./units { Length, Millimetres, Tolerance, WholeAngle }
 
 pub data Metal { strength: F32, hardening: F64 }
 
@@ -93,4 +93,25 @@ pub fn arc(thickness: Length, pipe: Length, share: Int, wanted: Int) -> Arc {
     length: radius * turn,
     setback: if wanted >= 90 { outside } else { outside * turn.sin() / (1.0 + turn.cos()) },
   }
+}
+
+// What the middle metal keeps of a bend, or the less springy of the middle two.
+pub fn middle_share(candidates: [Metal], thickness: Length, pipe: Length) -> Int {
+  candidates.map(metal => kept(metal, stretch(thickness, pipe))).sorted()[candidates.size / 2]
+}
+
+// The inside radius that a pipe leaves, in micrometres. It's infinite if the sheet ends up flat.
+pub fn inside_radius(candidates: [Metal], thickness: Length, pipe: Length) -> F64 {
+  share = middle_share(candidates, thickness, pipe)
+  F64(pipe.units + thickness.units) * 32_768.0 / F64(share) - F64(thickness.units) / 2.0
+}
+
+// Tries each tenth of a millimetre in turn.
+pub fn pipe_for(candidates: [Metal], thickness: Length, radius: Length) -> Length? {
+  for tenths in 1..=1_000_000 {
+    pipe = Length(Millimetres.units(100 * tenths))
+    if inside_radius(candidates, thickness, pipe) >= F64(radius.units) { return pipe }
+  }
+
+  none
 }

@@ -1,5 +1,5 @@
 // Works out the workshop table: fits the tests, and then tries every angle on every pipe. The parts
-// are laid out from its rows.
+// are laid out from its rows, and each curve gets a row on a pipe of its own.
 import bitset { BitSet }
 import ./batch { Batch }
 import ./agreement { Disagreement }
@@ -8,6 +8,7 @@ import ./formers { Advice, overstretches }
 import ./layout { Layout }
 import ./metals { Family, Kept, listed, whole }
 import ./overbend { answers, out_of_reach }
+import ./sizing { Sizing }
 import ./units { Length, WholeAngle, full_turn }
 
 // Lengths are in millimetres.
@@ -32,8 +33,15 @@ pub data Table { bends: List<Bend>, too_springy: List<WholeAngle> }
 
 pub data Former { pipe: Length, outcome: Outcome }
 
-// `advice` is for the pipes that are refused. `layouts` has one for each of the batch's parts.
-pub data Plan { fitting: Size, formers: List<Former>, advice: Advice, layouts: List<Layout> }
+// `advice` is for the pipes that are refused. `layouts` has one for each of the batch's parts, and
+// `sizings` one for each of its curves.
+pub data Plan {
+  fitting: Size,
+  formers: List<Former>,
+  advice: Advice,
+  layouts: List<Layout>,
+  sizings: List<Sizing>,
+}
 
 pub fn Plan.has_bends(self) -> Bool {
   @formers.any(former => former.outcome is :allowed(found) and not found.bends.is_empty())
@@ -113,17 +121,20 @@ spec fn is_on_target(found: Table, shares: [Kept]) -> Bool {
   }
 }
 
+// Sums up how much of a bend the metals lose. Lengths have to come from the same metal as the
+// angles. Of two in the middle, that's the one that springs back less.
+pub fn springback(shares: [Kept]) -> overbend.Summary {
+  overbend.summarize(shares.map(kept => whole - kept))
+}
+
 // `shares` has what each fitting metal keeps of a bend on this pipe.
-fn table_for(shares: [Kept], sheet: Batch, pipe: Length) -> Table {
-  claim is_table_of(result, shares, sheet.angles_on(pipe))
+fn table_for(shares: [Kept], sheet: Batch, pipe: Length, wanted_angles: [WholeAngle]) -> Table {
+  claim is_table_of(result, shares, wanted_angles)
   claim is_on_target(result, shares)
 
-  // Lengths have to come from the same metal as the angles. Of two in the middle, that's the one
-  // that springs back less.
-  sprung = overbend.summarize(shares.map(kept => whole - kept))
-
+  sprung = springback(shares)
   var bends = List<Bend>(), too_springy = List<WholeAngle>()
-  for wanted in sheet.angles_on(pipe) {
+  for wanted in wanted_angles {
     angles = overbend.summarize(overbend.search_all(shares, wanted))
 
     // The code looks at the middle answer, where the claim counts the metals.
@@ -141,17 +152,17 @@ fn table_for(shares: [Kept], sheet: Batch, pipe: Length) -> Table {
   Table { bends, too_springy }
 }
 
-fn outcome(fitting: [Family], sheet: Batch, pipe: Length) -> Outcome {
+pub fn outcome(fitting: [Family], sheet: Batch, pipe: Length, angles: [WholeAngle]) -> Outcome {
   claim (result is :refused) == overstretches(sheet.thickness, sheet.limit, pipe.units)
   claim if result is :allowed(found) {
     shares = metals.kept_shares(fitting, units.surface_stretch(sheet.thickness, pipe))
-    is_table_of(found, shares, sheet.angles_on(pipe)) and is_on_target(found, shares)
+    is_table_of(found, shares, angles) and is_on_target(found, shares)
   }
 
   if not formers.is_allowed(sheet.thickness, sheet.limit, pipe) { return :refused }
 
   shares = metals.kept_shares(fitting, units.surface_stretch(sheet.thickness, pipe))
-  :allowed(table_for(shares, sheet, pipe))
+  :allowed(table_for(shares, sheet, pipe, angles))
 }
 
 spec fn explains_all(metal: metals.Metal, sheet: Batch) -> Bool {
@@ -242,11 +253,15 @@ pub fn make(sheet: Batch, catalogue: [Family]) -> Plan {
   }
 
   fitting = fit_tests(sheet, catalogue)
-  tables = sheet.pipes.map(pipe => { Former { pipe, outcome: outcome(fitting, sheet, pipe) } })
+  tables = sheet.pipes.map(pipe => {
+    Former { pipe, outcome: outcome(fitting, sheet, pipe, sheet.angles_on(pipe)) }
+  })
+
   Plan {
     fitting: metals.count(fitting),
     formers: tables,
     advice: formers.advice(sheet.thickness, sheet.limit, sheet.pipes),
     layouts: sheet.parts.map(part => layout.make(part, tables)),
+    sizings: sheet.curves.map(curve => sizing.make(curve, sheet, fitting)),
   }
 }
