@@ -21,6 +21,7 @@ import ./units { Length }
 //   test 21.3 90 85      # the pipe, the angle bent to, and the angle after letting go
 //   angles 45 90 180     # optional: the angles that you want
 //   tolerance 1          # optional: how many degrees a test may be off
+//   curve 50 90          # optional: an inside radius and an angle to find a pipe for
 //   part tray 40 90 200 -90@60.3 50  # optional: a name, and then legs and bends in turn
 //
 // A part's bend has a minus if it turns the other way, and @ names its pipe.

@@ -1,12 +1,13 @@
-// Puts the workshop table and its parts, or the reason that there's none, into words.
+// Puts the workshop table, its curves and its parts, or the reason that there's none, into words.
 import unicode
 import ./agreement { Disagreement }
-import ./batch { Batch, Part, PartBend, TestBend }
+import ./batch { Batch, Part, PartBend, TestBend, WantedCurve }
 import ./formers
 import ./layout { BlockedBend, Layout, Pattern }
 import ./marks { Marks, ShortLeg }
 import ./overbend { out_of_reach }
 import ./plan { Bend, Plan, Table }
+import ./sizing { Sizing }
 import ./units { Degrees, Length, short }
 
 const legend = """
@@ -97,6 +98,25 @@ fn refused_section(sheet: Batch, pipe: Length, suggested: Str) -> Text {
     + "\n  {suggested}"
 }
 
+fn sized_curve(pipe: Length, row: Bend) -> Text {
+  "{short(pipe)} mm pipe, bend to {row.bend_to}° (could be {range(row)}), "
+    + "flat length {millimetres(row.flat_length)}"
+}
+
+fn curve_line(sheet: Batch, curve: WantedCurve, found: Sizing, suggested: Str) -> Text {
+  answer: Text = match found {
+    :sized(pipe, row) => sized_curve(pipe, row)
+    :refused_pipe(pipe) => {
+      stretch = formers.stretch_percent(sheet.thickness, pipe)
+      "REFUSED, as it would stretch the surface {short(stretch)}%. {suggested}"
+    }
+    :too_springy => "REFUSED, as the sheet is likely too springy"
+    :no_pipe => "REFUSED, as no pipe up to 100 m leaves so large a radius"
+  }
+
+  "Curve of {curve.angle}° at {short(curve.radius)} mm radius: {answer}"
+}
+
 fn marked_bend(position: Size, bend: PartBend, row: Bend, marked: Marks) -> Text {
   way = if bend.is_reversed { ", the other way" } else { "" }
   "Bend {position + 1}: mark {marked.start} and {marked.end} mm, {short(bend.pipe)} mm pipe, "
@@ -178,6 +198,12 @@ pub fn workshop_table(sheet: Batch, worked: Plan) -> Text {
   }
 
   if worked.has_bends() { sections.push(legend) }
+
+  curves = List.filled_by(sheet.curves.size, at => {
+    curve_line(sheet, sheet.curves[at], worked.sizings[at], suggested)
+  })
+
+  if not curves.is_empty() { sections.push(curves.join("\n")) }
   for at, part in sheet.parts {
     sections.push(part_section(sheet, part, worked.layouts[at], suggested))
   }
