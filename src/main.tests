@@ -567,6 +567,15 @@ test "a curve is refused if even a 100 m pipe is too small" with scenarios {
   })
 }
 
+test "a curve doesn't hide a refused part" with scenarios {
+  with_tool(() => {
+    expect_curves(drum_lines + "part sharp 5 90@6 50\ncurve 50 90\ncurve 100000 90\n", 1, """
+      Curve of 90° at 50 mm radius: 87.3 mm pipe, bend to 103° (could be 100-106°), flat length 79.3 mm
+      Curve of 90° at 100000 mm radius: REFUSED, as the sheet is likely too springy
+      """)
+  })
+}
+
 test "contradictory tests give no curves" with scenarios {
   input = two_pipe_lines + "test 21.3 90 75\n"
   with_tool(() => {

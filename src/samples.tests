@@ -1,6 +1,6 @@
 // Makes up batches for the other tests, by bending sheets of a known metal.
 import sim
-import ./batch { Batch, Part, PartBend, TestBend }
+import ./batch { Batch, Part, PartBend, TestBend, WantedCurve }
 import ./metals { Family }
 import ./plain { Metal }
 import ./units { Degrees, Length, Millimetres, Reading, WholeAngle }
@@ -62,4 +62,12 @@ pub fn any_batch_with_parts(catalogue: [Family]) -> Batch {
     angles,
     parts: ["tray", "lid", "body"].map(name => any_part(name, pipes)),
   }
+}
+
+// Most of these can be made, but some are too tight for the stretch limit, or too springy.
+pub fn any_curves() -> List<WantedCurve> {
+  [4, 30, 100].map(most_mm => WantedCurve {
+    radius: any_length(most_mm),
+    angle: 1 + Sim.below(360),
+  })
 }

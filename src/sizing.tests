@@ -1,5 +1,9 @@
 import sim
+import ./gauges
 import ./plain
+import ./report
+import ./samples
+import ./units { short }
 
 test "a generated curve gets the plain solver's pipe" (_seed: u16) {
   catalogue = metals.spread(3, 4)
@@ -38,4 +42,72 @@ test "the stretch limit comes before a curve's being too springy" {
   expect make(WantedCurve { radius: 5, angle: 360 }, sheet, steel) is :refused_pipe(_)
   expect make(WantedCurve { radius: 50, angle: 360 }, sheet, steel) is :too_springy
   expect make(WantedCurve { radius: 50, angle: 90 }, sheet, steel) is :sized(_, _)
+}
+
+// What a curve's line says after its colon, without any advice.
+fn plain_answer(sheet: Batch, candidates: [plain.Metal], curve: WantedCurve) -> Text {
+  pipe = plain.pipe_for(candidates, sheet.thickness, curve.radius) else panic("the curve is small")
+  stretch =
+    units.Percent.units((1000 * sheet.thickness.units).ceil_div(pipe.units + sheet.thickness.units))
+
+  if stretch > sheet.limit {
+    return "REFUSED, as it would stretch the surface {short(stretch)}%"
+  }
+
+  (low, bend_to, high) = plain.angles(candidates, Batch { ..sheet, angles: [curve.angle] }, pipe)[0]
+  if bend_to > 360 { return "REFUSED, as the sheet is likely too springy" }
+
+  up_to: Text = if high > 360 { "° or more" } else if high > low { "-{high}°" } else { "°" }
+  share = plain.middle_share(candidates, sheet.thickness, pipe)
+  length = plain.arc(sheet.thickness, pipe, share, curve.angle).length.to_fixed(1)
+  "{short(pipe)} mm pipe, bend to {bend_to}° (could be {low}{up_to}), flat length {length} mm"
+}
+
+test "generated curves print as the plain solver's do" (_seed: u16) {
+  catalogue = metals.spread(3, 30)
+  sheet = Batch { ..samples.any_batch(catalogue), curves: samples.any_curves() }
+  worked = plan.make(sheet, catalogue) catch _ { return }
+  section = report.workshop_table(sheet, worked).split_text("\n\n").last() else panic("it has some")
+
+  candidates = plain.fitting(catalogue, sheet)
+  expect section.lines().map(line => "{line.cut_text(". ").0}") == sheet.curves.map(curve => {
+    "Curve of {curve.angle}° at {short(curve.radius)} mm radius: "
+      + plain_answer(sheet, candidates, curve)
+  })
+}
+
+test "any curves add their own lines, and change nothing else" (a: WantedCurve, b: WantedCurve) {
+  catalogue = metals.spread(5, 100)
+  bare = samples.any_batch_with_parts(catalogue)
+  curved = Batch { ..bare, curves: samples.any_curves() + [a, b] }
+  bare_plan = plan.make(bare, catalogue) catch _ { return }
+  curved_plan = plan.make(curved, catalogue)
+
+  var sections = report.workshop_table(curved, curved_plan).split_text("\n\n").map(text => "{text}")
+  added = sections.remove(sections.size - bare.parts.size - 1)
+  expect added.lines().size == 5 and not added.contains("inf") and not added.contains("NaN")
+  expect sections.join("\n\n") == report.workshop_table(bare, bare_plan)
+  expect gauges.document(curved, curved_plan).text() == gauges.document(bare, bare_plan).text()
+}
+
+// None means that the sheet springs back too far to have a row.
+fn radius_in_table(fitting: [Family], sheet: Batch, pipe: Length) -> F64? {
+  :allowed(found) = plan.outcome(fitting, sheet, pipe, [1]) else panic("there's no stretch limit")
+  found.bends.first()?.inside_radius
+}
+
+test "the table shows that a curve's pipe is enough, and that 0.1 mm less isn't" (
+  thickness: Length,
+  curve: WantedCurve,
+) {
+  fitting = metals.spread(2, 5)
+  sheet = Batch { ..batch.parse("thickness 1\nstretch 100%\npipes 20\ntest 20 90 85"), thickness }
+  :sized(pipe, _) = make(curve, sheet, fitting) else return
+
+  // At a tie, the table's own division may round either way.
+  least = F64(curve.radius) - 1e-9
+  expect radius_in_table(fitting, sheet, pipe) is some(radius) and radius >= least
+  if pipe > 0.1 {
+    expect radius_in_table(fitting, sheet, Length(pipe - 0.1)) is some(tighter) and tighter < least
+  }
 }
