@@ -1,9 +1,10 @@
 #!/bin/sh
-# large.sh [PIPES TESTS BENDS] runs $PROGRAM on more than any workshop has.
+# large.sh [PIPES TESTS BENDS CURVES] runs $PROGRAM on more than any workshop has.
 set -eu
 pipes=${1:-10}
 tests=${2:-1000}
 bends=${3:-100000}
+curves=${4:-100}
 
 # Every angle on each pipe, with a tolerance so wide that all the metals stay in the search.
 {
@@ -39,3 +40,13 @@ code=0
 [ "$(grep -c '^  Bend [0-9]*: mark' out)" = "$bends" ]
 [ "$(grep -c '^Part p[0-9]*: REFUSED' out)" = "$bends" ]
 grep -q ", p$bends\$" err
+
+# Many curves and the largest radius, with all the metals in each search.
+{
+  printf 'thickness 1\nstretch 100%%\ntolerance 360\npipes 20\ntest 20 90 85\n'
+  seq -f 'curve %g 1' 1 "$curves"
+  echo 'curve 100000 360'
+} > curves.txt
+"$PROGRAM" curves.txt > out
+[ "$(grep -c '^Curve of 1° .* mm pipe, bend to' out)" = "$curves" ]
+grep -q '^Curve of 360° at 100000 mm radius: REFUSED, as the sheet is likely too springy$' out
