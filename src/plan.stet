@@ -99,7 +99,7 @@ fn table_row(
 }
 
 // Most of the metals need more than a full turn.
-spec fn is_too_springy(shares: [Kept], wanted: WholeAngle) -> Bool {
+pub spec fn is_too_springy(shares: [Kept], wanted: WholeAngle) -> Bool {
   2 * answers(shares, wanted).count(angle => angle > full_turn) > shares.size
 }
 
@@ -252,6 +252,14 @@ pub fn make(sheet: Batch, catalogue: [Family]) -> Plan {
     }
   }
 
+  claim if succeeds { result.sizings.size == sheet.curves.size }
+  claim if succeeds {
+    every at, curve in sheet.curves {
+      result.sizings.get(at) is some(found)
+        and sizing.is_sizing_of(found, curve, sheet, fitting_metals(sheet, catalogue))
+    }
+  }
+
   fitting = fit_tests(sheet, catalogue)
   tables = sheet.pipes.map(pipe => {
     Former { pipe, outcome: outcome(fitting, sheet, pipe, sheet.angles_on(pipe)) }
@@ -263,5 +271,14 @@ pub fn make(sheet: Batch, catalogue: [Family]) -> Plan {
     advice: formers.advice(sheet.thickness, sheet.limit, sheet.pipes),
     layouts: sheet.parts.map(part => layout.make(part, tables)),
     sizings: sheet.curves.map(curve => sizing.make(curve, sheet, fitting)),
+  }
+}
+
+// Curves change nothing else in a plan.
+pub proof fn curves_stand_apart(sheet: Batch, catalogue: [Family]) {
+  claim if make(sheet, catalogue) returns curved {
+    if make(Batch { ..sheet, curves: [] }, catalogue) returns bare {
+      identical(curved, Plan { ..bare, sizings: curved.sizings })
+    }
   }
 }

@@ -182,6 +182,11 @@ pub fn workshop_table(sheet: Batch, worked: Plan) -> Text {
     }
   }
 
+  // Each curve's line has its own pipe and row.
+  claim before curve_line(_, curve, shown, _) {
+    any at, found in worked.sizings { sheet.curves.get(at) == curve and identical(found, shown) }
+  }
+
   tests = sheet.tests.size.with_noun("test bend", "test bends")
   fitting = worked.fitting.with_noun("possible metal", "possible metals")
   var sections: List<Text> = [

@@ -1,6 +1,8 @@
 // Finds the pipe that leaves a wanted radius, or why the curve can't be made.
 import ./batch { Batch, WantedCurve }
-import ./metals { Family, whole }
+import ./formers { overstretches }
+import ./metals { Family, Kept, Metal, listed, whole }
+import ./overbend
 import ./plan { Bend }
 import ./units { Length, Millimetres }
 
@@ -11,19 +13,69 @@ type Steps = Int where 1 <= it <= most_steps
 
 fn diameter(steps: Steps) -> Length { Length(Millimetres.units(step_micrometres * steps)) }
 
-// This is the table's inside radius, with its division multiplied out so that a tie isn't lost to
+spec fn shares_on(candidates: [Metal], thickness: Length, pipe: Length) -> [Kept] {
+  candidates.map(metal => metal.share(units.surface_stretch(thickness, pipe)))
+}
+
+// Most of these metals are left with at least this inside radius. The middle of the sheet keeps its
+// length, so its diameter grows by as much as its angle shrinks.
+spec fn is_enough(candidates: [Metal], thickness: Length, pipe: Length, radius: Length) -> Bool {
+  wrapped = pipe.units + thickness.units
+  wanted = 2 * radius.units + thickness.units
+  shares = shares_on(candidates, thickness, pipe)
+  2 * shares.count(kept => wrapped * whole >= wanted * kept) > shares.size
+}
+
+// This goes by the table's inside radius, but in whole numbers, so that a tie isn't lost to
 // rounding. A sheet that springs back flat is wider than any radius.
 fn leaves_at_least(fitting: [Family], thickness: Length, pipe: Length, radius: Length) -> Bool {
+  claim result == is_enough(listed(fitting), thickness, pipe, radius)
+
   shares = metals.kept_shares(fitting, units.surface_stretch(thickness, pipe))
-  kept = whole - plan.springback(shares).middle
-  (pipe.units + thickness.units) * whole >= (2 * radius.units + thickness.units) * kept
+  sprung = plan.springback(shares)
+  wrapped = pipe.units + thickness.units
+  wanted = 2 * radius.units + thickness.units
+  least_lost = whole - wrapped * whole / wanted
+
+  // The code looks at the middle metal, where the claim counts them.
+  proof overbend.middle_sides_with_most(
+    sprung,
+    shares.map(kept => i32(whole - kept)),
+    least_lost - 1,
+  )
+  prove every kept: Kept {
+    (wrapped * whole >= wanted * kept) == (whole - kept >= least_lost)
+  }
+
+  sprung.middle >= least_lost
+}
+
+// The pipe is whole tenths of a millimetre and is enough, and one that's 0.1 mm smaller isn't.
+spec fn is_just_enough(
+  candidates: [Metal],
+  thickness: Length,
+  pipe: Length,
+  radius: Length,
+) -> Bool {
+  pipe.units % 100 == 0
+    and is_enough(candidates, thickness, pipe, radius)
+    and (pipe == 0.1 or not is_enough(candidates, thickness, Length(pipe - 0.1), radius))
 }
 
 // A larger pipe leaves a wider curve, since no metal keeps more of a looser bend. So this is a
 // binary search.
 fn smallest_pipe(fitting: [Family], thickness: Length, radius: Length) -> Length? {
+  claim match result {
+    some(pipe) => is_just_enough(listed(fitting), thickness, pipe, radius)
+    none => not is_enough(listed(fitting), thickness, 100_000, radius)
+  }
+
   var too_few = 0, enough = most_steps + 1
   while enough - too_few > 1 {
+    invariant 0 <= too_few < enough <= most_steps + 1
+    invariant too_few == 0 or not is_enough(listed(fitting), thickness, diameter(too_few), radius)
+    invariant enough > most_steps or is_enough(listed(fitting), thickness, diameter(enough), radius)
+
     steps = (too_few + enough) / 2
     if leaves_at_least(fitting, thickness, diameter(steps), radius) {
       enough = steps
@@ -41,7 +93,35 @@ pub type Sizing =
   | too_springy
   | no_pipe
 
+// A curve has its own pipe's row, or is refused for a reason that's true of that pipe.
+pub spec fn is_sizing_of(
+  found: Sizing,
+  curve: WantedCurve,
+  sheet: Batch,
+  candidates: [Metal],
+) -> Bool {
+  match found {
+    :sized(pipe, row) => is_just_enough(candidates, sheet.thickness, pipe, curve.radius)
+      and not overstretches(sheet.thickness, sheet.limit, pipe.units)
+      and overbend.is_summary(
+        row.low,
+        row.bend_to,
+        row.high,
+        overbend.answers(shares_on(candidates, sheet.thickness, pipe), curve.angle),
+      )
+    :refused_pipe(pipe) => is_just_enough(candidates, sheet.thickness, pipe, curve.radius)
+      and overstretches(sheet.thickness, sheet.limit, pipe.units)
+    :too_springy => any pipe: Length {
+      is_just_enough(candidates, sheet.thickness, pipe, curve.radius)
+        and plan.is_too_springy(shares_on(candidates, sheet.thickness, pipe), curve.angle)
+    }
+    :no_pipe => not is_enough(candidates, sheet.thickness, 100_000, curve.radius)
+  }
+}
+
 pub fn make(curve: WantedCurve, sheet: Batch, fitting: [Family]) -> Sizing {
+  claim is_sizing_of(result, curve, sheet, listed(fitting))
+
   pipe = smallest_pipe(fitting, sheet.thickness, curve.radius) else return :no_pipe
   :allowed(found) =
     plan.outcome(fitting, sheet, pipe, [curve.angle]) else return :refused_pipe(pipe)
