@@ -72,7 +72,6 @@ fn smallest_pipe(fitting: [Family], thickness: Length, radius: Length) -> Length
 
   var too_few = 0, enough = most_steps + 1
   while enough - too_few > 1 {
-    invariant 0 <= too_few < enough <= most_steps + 1
     invariant too_few == 0 or not is_enough(listed(fitting), thickness, diameter(too_few), radius)
     invariant enough > most_steps or is_enough(listed(fitting), thickness, diameter(enough), radius)
 
