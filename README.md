@@ -1,7 +1,8 @@
 # springback
 
 Learns how springy a batch of scrap sheet is from a few test bends, and prints how far to overbend
-it around each of your pipes, with flat lengths and printable gauges. It also lays out whole parts.
+it around each of your pipes, with flat lengths and printable gauges. It also lays out whole parts,
+and finds the pipe that leaves a given radius.
 
     stet build -o tmp/springback
     tmp/springback examples/drum.txt
@@ -40,6 +41,23 @@ Open the gauges in a browser, and print them at 100%. If tests contradict each o
 and there's no table. The exit code is 0 for a table, 1 if the tests or the pipes allow none, 2 for
 bad input and 3 if output couldn't be written.
 
+## Finding the pipe for a radius
+Add a line for each curve, with its inside radius after letting go, and a whole angle from 1 to 360:
+
+    curve 50 90
+
+Each gets a line after the table and before any parts, even if the table has no rows:
+
+    Curve of 90° at 50 mm radius: 87.3 mm pipe, bend to 103° (could be 100-106°), flat length 79.3 mm
+
+- The pipe is the smallest, in steps of 0.1 mm up to 100 m, that leaves at least your radius. You
+  needn't own it. Its radius and numbers are those that its table would have.
+- The radius is the middle metal's, so a wide **could be** puts the pipe in doubt too.
+- A curve is refused if its pipe is past the stretch limit, if the sheet is likely too springy for
+  its angle, or if even a 100 m pipe is too small. The first of those repeats the table's advice,
+  whose pipe leaves a wider curve than you asked for.
+- Curves change nothing in the table, the parts, the gauges or the exit code, even when refused.
+
 ## Laying out a part
 Add a line for each part, with a one-word name of its own, and then its legs and bends in turn:
 
@@ -66,7 +84,7 @@ table and gauge gain the angles that parts ask of it, and the parts are printed 
 There are 66,560 possible metals, each with a strength and a rate of hardening, and each is a stack
 of thin layers in one SIMD lane (src/metals.stet). The lanes repeat your tests, and then search for
 the overbends of the metals that matched. The example takes about a millisecond. All 360 angles on
-100 pipes, with no metal ruled out, take about 4 seconds.
+100 pipes, with no metal ruled out, take about 4 seconds. Each curve adds up to about 3 milliseconds.
 
 Your sheet lies somewhere between the possible metals, so one of them *explains* a test if it ends
 within the tolerance and another 0.2°. That covers the gaps for a springback of up to 20°, on test
@@ -108,6 +126,12 @@ Each of these is proved for every batch, and is followed by where its proof stop
   "bend to" from its own pipe's row for its angle. A pipe's table tries the batch's angles and those
   that parts ask of it, and no others. It's only tested that a part is refused just when it has to
   be, and for the reasons given.
+- **A curve's pipe** is within the stretch limit. It leaves most of the fitting metals with at least
+  your radius, and one 0.1 mm smaller wouldn't. Its angles are the middle, lowest and highest of
+  their answers, and a refusal's reason is true. It's only tested that no pipe that's smaller still
+  would do, or none at all if 100 m won't. So are the flat length and the printing.
+- **Curves leave the rest alone.** The tables and parts that are worked out are the same with or
+  without them. It's only tested that their text, the gauges and the exit code are too.
 
 The proofs start from the batch as it was read. They don't show that the program finishes: the
 indexes and sums that aren't proved safe are checked at run time, and a bad one would stop it.
@@ -127,6 +151,8 @@ The tests cover the rest:
 - The printed rows, ranges, suggestions and contradictions are read back, on generated batches.
 - Generated parts print exactly as a plain layout does (src/layout.tests), with their ranges,
   warnings and refusals, and their legs are measured from the printed marks.
+- Generated curves print as a plain solver's do, which tries every pipe in turn (src/sizing.tests).
+  Their pipes, and those 0.1 mm smaller, are checked against the table's own radius.
 - The gauges have one line for each printed row, at its angle. Their markup is at full size, with a
   100 mm bar, and fits A4 and Letter. No test uses a browser or a printer, so measure the bar.
 - A batch file is read exactly, and a bad line is named.
