@@ -95,46 +95,47 @@ follows it round, and that its middle keeps its length. It knows nothing of grai
 compared with real sheet, so try one bend before you cut a batch.
 
 ## What's proved, and what's tested
-Each of these is proved for every batch, and is followed by where its proof stops.
+These rules are proved for every batch. They're about the possible metals, and not real sheet.
+Reading your file, and turning the answers into words, numbers and drawings, are only tested.
 - **The stretch limit.** A pipe is refused exactly when it would stretch the surface past the limit.
-  No run makes rows or a gauge for such a pipe, or a refusal for any other. The words that name the
-  pipe are only tested.
-- **The suggested pipe** is your smallest within the limit. If you have none, the diameter that's
-  worked out is within the limit, and 0.1 mm less wouldn't be. Printing it is only tested.
+  A refused pipe gets no rows and no gauge.
+- **The suggested pipe** is your smallest within the limit. If you have none, the diameter that
+  you're given is within the limit, and 0.1 mm less wouldn't be. The sheet may still be too springy
+  for that diameter, so add it to `pipes` and run again before you look for one.
 - **The fit.** A table is made from all the possible metals that explain every test, and from no
-  others. Each lane adds up its metal's layers as if it were bent alone. The stretch and stress that
-  the layers are given, and the choice of possible metals, are only tested.
-- **Contradictions.** Your tests get past the check exactly when one possible metal explains them
-  all. Otherwise at least one test is picked out, and no possible metal explains both it and what
-  it's said to contradict. No metal explains two readings of the same bend that differ by twice the
-  tolerance and another half degree. It's only tested that as few as possible are picked, that a tie
-  is noticed, and that the right lines are quoted.
-- **The angles.** A metal's answer is the whole degree that ends nearest to the wanted angle, or the
-  smaller of two that tie. It's never less than the wanted angle, and the search gives up only if
-  even a full turn falls short. "bend to" is the middle answer, or the smaller of the middle two,
-  and "could be" runs from the lowest to the highest. An angle is left out exactly when the search
-  gives up on most of the metals. At least one fitting metal ends within half a degree of each
-  row's angle. Printing the rows is only tested.
-- **The gauges.** The table and the gauges are made from the same results, a gauge is given only
-  angles from its own pipe's table, and splitting them into pages loses and repeats none. If you ask
-  for gauges, no row is printed until they're saved. That every page is drawn, and how it looks, is
-  only tested.
+  others. Working on many metals at once changes no metal's answer. The physics of the layers, and
+  the choice of possible metals, are only tested.
+- **Contradictions.** Your tests are accepted exactly when some one metal explains them all.
+  Otherwise at least one test is named, and no metal explains both it and what it's said to
+  contradict. Two readings of the same bend always contradict if they differ by at least twice the
+  tolerance plus 0.5°. Naming as few tests as possible, and noticing a tie, are only tested.
+- **The angles.** Each fitting metal's answer is the whole degree that springs back nearest to the
+  wanted angle, and is never less than that angle. "bend to" is the middle answer, and "could be"
+  runs from the lowest to the highest. Ties go to the smaller angle. An angle is left out exactly
+  when more than half of the metals need over a full turn. At "bend to", at least one fitting metal
+  ends within half a degree of the wanted angle.
+- **The gauges.** A gauge is given only angles from its own pipe's table, and splitting them into
+  pages loses and repeats none. If you ask for gauges, no row is printed until they're saved. It's
+  only tested that every page is drawn, with each line at its angle.
 - **A part's marks.** Cut and marked to the rounded numbers, every leg and curve comes out within
-  0.1 mm, however many bends there are. No mark runs backwards or off the blank. This takes each
-  curve's size as given. Working out those sizes, and printing the numbers, are only tested.
+  0.1 mm, however many bends there are, as long as the curves have the table's sizes. No mark runs
+  backwards or off the blank.
 - **A part's bends.** No bend is marked on a pipe that's past the stretch limit, and each takes its
   "bend to" from its own pipe's row for its angle. A pipe's table tries the batch's angles and those
   that parts ask of it, and no others. It's only tested that a part is refused just when it has to
-  be, and for the reasons given.
-- **A curve's pipe** is within the stretch limit. It leaves most of the fitting metals with at least
-  your radius, and one 0.1 mm smaller wouldn't. Its angles are the middle, lowest and highest of
-  their answers, and a refusal's reason is true. It's only tested that no pipe that's smaller still
-  would do, or none at all if 100 m won't. So are the flat length and the printing.
+  be, and for the reasons given, and that you're warned when legs meet.
+- **A curve's pipe** is within the stretch limit. It leaves more than half of the fitting metals
+  with at least your radius, and one 0.1 mm smaller wouldn't. The other metals come out tighter. Its
+  "bend to" and "could be" follow the table's rule. That no still smaller pipe would do is only
+  tested.
+- **A refused curve.** If it's refused for stretch or springiness, that's true of the pipe that it
+  needs. If it's refused as too large, a 100 m pipe wouldn't do.
 - **Curves leave the rest alone.** The tables and parts that are worked out are the same with or
-  without them. It's only tested that their text, the gauges and the exit code are too.
+  without them. It's only tested that the gauges and the exit code are too.
 
-The proofs start from the batch as it was read. They don't show that the program finishes: the
-indexes and sums that aren't proved safe are checked at run time, and a bad one would stop it.
+The table's radii, all flat lengths and deductions, and a blank's "could be" are only tested. Nor is
+it proved that the program finishes: some indexes and sums are checked as it runs, and a bad one
+would stop it.
 
 The tests cover the rest:
 - The layers give exactly a plain solver's shares, and agree with Gardiner's springback formula and
