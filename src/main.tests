@@ -1,5 +1,7 @@
 // These tests run the real main on a simulated machine.
-import server/scenarios { CommandResult, read_file, run_command, start_command, write_file }
+import server/scenarios {
+  CommandResult, read_file, read_file_bytes, run_command, start_command, write_file,
+}
 import ./units
 
 const drum: [u8] = embed "../examples/drum.txt"
@@ -237,6 +239,39 @@ test "no run loses a file of test bends, whichever batch it reads" with scenario
     result = run_command(arguments, input: drum)
     expect read_file("kept") == measurements
     expect result.exit_code == 2
+  })
+}
+
+fn expect_no_overwrite(result: CommandResult) {
+  expect result.exit_code == 2 and result.stdout == "" and result.stderr.contains("overwrite")
+}
+
+// Saves the file "kept" while the tool is waiting for its input to end, as tee would.
+fn run_while_saving(contents: [u8], input: Str) -> CommandResult {
+  process = start_command("-g kept")
+  process.type_text(input)
+  expect process.wait_for_exit(1s) is none
+  write_file("kept", contents)
+  process.close_input()
+  exit_code = process.wait_for_exit(1m) else panic("the tool is still running")
+  CommandResult { exit_code, stdout: process.stdout(), stderr: process.stderr() }
+}
+
+test "the gauges don't overwrite a batch in UTF-16, or a file of parts" with scenarios {
+  tray = "part tray 40 90 200\n"
+  contents = each(concat([[0xff, 0xfe], drum.flat_map(byte => [byte, 0])]), copy tray.bytes)
+  with_tool(() => {
+    write_file("kept", contents)
+    expect_no_overwrite(run_command("--gauges kept", input: drum_lines + tray))
+    expect read_file_bytes("kept") == contents
+  })
+}
+
+test "nor do they overwrite a batch that's saved as it's typed" with scenarios {
+  with_tool(() => {
+    write_file("kept", "")
+    expect_no_overwrite(run_while_saving(drum, drum.utf8_lossy()))
+    expect read_file("kept") == drum.utf8_lossy()
   })
 }
 
