@@ -93,6 +93,11 @@ fn run(options: Options) {
     }
   }
 
+  // The file is looked at once the whole batch has been read, since it may be saved until then.
+  claim before save_gauges(file, _) {
+    after io.Reader.read_all returned _ { refuse_overwriting_tests(file) returned _ }
+  }
+
   claim if succeeds { print returned _ }
 
   if options.gauges is some(file) { refuse_overwriting_tests(file) }

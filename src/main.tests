@@ -2,6 +2,7 @@
 import server/scenarios {
   CommandResult, read_file, read_file_bytes, run_command, start_command, write_file,
 }
+import sim
 import ./units
 
 const drum: [u8] = embed "../examples/drum.txt"
@@ -272,6 +273,43 @@ test "nor do they overwrite a batch that's saved as it's typed" with scenarios {
     write_file("kept", "")
     expect_no_overwrite(run_while_saving(drum, drum.utf8_lossy()))
     expect read_file("kept") == drum.utf8_lossy()
+  })
+}
+
+// Files that people already have begin like this, so it mustn't follow a change to the gauges.
+const saved_opening = "<!doctype html>\n<meta charset='utf-8'>\n<title>Overbend gauges</title>\n"
+
+// The last three have no table: their tests clash, their pipe is refused, or they're bad input.
+const batches: List<Text> = [
+  sheet_lines + "test 20 90 85",
+  sheet_lines + "test 20 90 95",
+  "thickness 1\nstretch 5%\npipes 6\ntest 20 90 85",
+  "thicknes 1",
+]
+
+test "any file but gauges is kept, whatever the batch, and however late it's saved" (
+  first: u8,
+  rest: List<u8>,
+  is_saved_late: Bool,
+) with scenarios {
+  // It may begin like gauges for a while.
+  alike = sim.one_of([0, Sim.below(saved_opening.size), saved_opening.size - 1])
+  contents = if first == saved_opening[alike] {
+    copy saved_opening.bytes[..max(alike, 1)]
+  } else {
+    concat([saved_opening.bytes[..alike], [first], rest])
+  }
+
+  input = sim.one_of(batches)
+  with_tool(() => {
+    if is_saved_late {
+      expect_no_overwrite(run_while_saving(contents, input))
+    } else {
+      write_file("kept", contents)
+      expect_no_overwrite(run_command("-g kept", input: input))
+    }
+
+    expect read_file_bytes("kept") == contents
   })
 }
 
