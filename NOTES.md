@@ -16,6 +16,7 @@
 10. Parts only add the angles that they ask of a pipe. A batch without parts gets the table and gauges of its listed or usual angles.
 11. A curve's pipe leaves at least the radius that I asked for, and one 0.1 mm smaller wouldn't.
 12. Curves change nothing in the table, the parts, the gauges or the exit code.
+13. Gauges never replace anything of mine but older gauges or an empty file.
 
 ## Other rules that a user would notice
 - A bend that stretches the surface exactly to the limit is allowed. Stretch is printed rounded up to 0.1%.
@@ -30,7 +31,9 @@
 - Another test is asked for when some metal's answer is over twice the tolerance from the table's, and no test on that pipe ended at half the wanted angle or more.
 - There's no "deduct" past 180°. A row never warns that legs meet: only a part does.
 - Gauge lines less than 5° apart go on separate pages. A pipe over 115 mm isn't drawn, and its lines meet at a point.
-- With no table, the gauges file is left as it was. A file that has a `test` line, or that can't be read, is never replaced by gauges.
+- With no table, the gauges file is left as it was.
+- Older gauges are known by their first three lines, byte for byte. A file that can't be read is never replaced.
+- A file that gauges mustn't replace is reported before any mistake in the batch. `--gauges /dev/stdout >> FILE` goes by that file.
 - If the gauges can't be saved, the table isn't printed.
 - A part's name is any word without a `#`, even a number. `Lid` and `lid` are different names.
 - A part's numbers are read as on other lines, so `+90` is 90, and `@60.300` is the 60.3 mm pipe. A pipe that isn't listed is reported only once the rest of the file is right.

@@ -41,6 +41,12 @@ Open the gauges in a browser, and print them at 100%. If tests contradict each o
 and there's no table. The exit code is 0 for a table, 1 if the tests or the pipes allow none, 2 for
 bad input and 3 if output couldn't be written.
 
+`--gauges` replaces a file only if it's empty, or begins as this program's gauges do. Any other file
+is left untouched, with nothing on standard output and exit code 2, whether or not there'd be a
+table. **This goes by the file as it is once the whole batch has been read,** so anything that's
+saved there later, while the table is being worked out, can still be replaced. Gauges can also be
+sent to a pipe or a terminal.
+
 ## Finding the pipe for a radius
 Add a line for each curve, with its inside radius after letting go, and a whole angle from 1 to 360:
 
@@ -115,8 +121,10 @@ Reading your file, and turning the answers into words, numbers and drawings, are
   when more than half of the metals need over a full turn. At "bend to", at least one fitting metal
   ends within half a degree of the wanted angle.
 - **The gauges.** A gauge is given only angles from its own pipe's table, and splitting them into
-  pages loses and repeats none. If you ask for gauges, no row is printed until they're saved. It's
-  only tested that every page is drawn, with each line at its angle.
+  pages loses and repeats none. If you ask for gauges, no row is printed until they're saved. Their
+  file is checked after the whole batch has been read, and before it's replaced. It's only tested
+  that this check tells gauges from your other files, and that every page is drawn, with each line
+  at its angle.
 - **A part's marks.** Cut and marked to the rounded numbers, every leg and curve comes out within
   0.1 mm, however many bends there are, as long as the curves have the table's sizes. No mark runs
   backwards or off the blank.
@@ -156,4 +164,6 @@ The tests cover the rest:
   Their pipes, and those 0.1 mm smaller, are checked against the table's own radius.
 - The gauges have one line for each printed row, at its angle. Their markup is at full size, with a
   100 mm bar, and fits A4 and Letter. No test uses a browser or a printer, so measure the bar.
+- Generated files that aren't gauges are never replaced, even if they're saved while the batch is
+  being read.
 - A batch file is read exactly, and a bad line is named.

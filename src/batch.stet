@@ -74,11 +74,6 @@ fn entries(text: Str) -> List<Entry> {
   found
 }
 
-// This is true of every batch, and also of one that's unfinished or has a mistake.
-pub fn has_test_bends(text: Str) -> Bool {
-  entries(text).any(entry => entry.keyword == "test" and not entry.values.is_empty())
-}
-
 fn Entry.mistake(self, message: Str) -> Mistake { Mistake { line: @line, message } }
 
 // Returns the value of a setting that can be given only once.

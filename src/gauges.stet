@@ -107,6 +107,10 @@ fn gauge(thickness: Length, pipe: Length, bends: [Bend]) -> Html {
     """
 }
 
+// Gauges that were saved earlier are known by this, so they couldn't be replaced if it changed.
+pub const opening: Html =
+  "<!doctype html>\n<meta charset='utf-8'>\n<title>Overbend gauges</title>\n"
+
 const style: Html = embed "gauge_style.html"
 
 pub fn document(sheet: Batch, worked: Plan) -> Html {
@@ -125,5 +129,5 @@ pub fn document(sheet: Batch, worked: Plan) -> Html {
     for bends in paginate(found.bends) { pages.push(gauge(sheet.thickness, former.pipe, bends)) }
   }
 
-  "<!doctype html>\n<meta charset='utf-8'>\n<title>Overbend gauges</title>\n{style}{pages}"
+  "{opening}{style}{pages}"
 }

@@ -41,11 +41,13 @@ table Exit     | code: u8 {
 
 data Stop { exit: Exit, message: Text }
 
-fn read_batch(file: cli.File?) -> batch.Batch {
-  bytes = io.reader_or_stdin(file?.path()).read_all() catch e {
+fn read_input(file: cli.File?) -> List<u8> {
+  io.reader_or_stdin(file?.path()).read_all() catch e {
     fail Stop { exit: :bad_input, message: "{e}" }
   }
+}
 
+fn parse_batch(bytes: [u8]) -> batch.Batch {
   // A comment may have a degree sign in some older encoding.
   batch.parse(bytes.utf8_lossy()) catch mistake {
     place = if mistake.line is some(line) { "line {line}: " } else { "" }
@@ -65,17 +67,21 @@ fn save_gauges(file: cli.File, document: Html) {
   }
 }
 
-// This goes by what the file holds, since the batch may have come through a pipe, or be another.
-fn refuse_overwriting_tests(file: cli.File) {
-  has_tests = {
+// This goes by what the file holds, since the batch may have come through a pipe.
+fn refuse_overwriting(file: cli.File) {
+  is_kept = {
     // Reading a pipe or a terminal would wait.
-    io.stat(file.path())?.kind == :file and batch.has_test_bends(io.read(file.path()).utf8_lossy())
+    if io.stat(file.path())?.kind != :file { return }
+
+    opening = gauges.opening.text()
+    var reader = io.reader(file.path())
+    reader.fill(opening.size) > 0 and not reader.buffered().starts_with(opening)
   } catch e {
-    fail Stop { exit: :bad_input, message: "{e}" }
+    fail Stop { exit: :bad_input, message: "the gauges won't overwrite what can't be read: {e}" }
   }
 
-  if has_tests {
-    fail Stop { exit: :bad_input, message: "the gauges would overwrite a batch file" }
+  if is_kept {
+    fail Stop { exit: :bad_input, message: "the gauges would overwrite a file that isn't gauges" }
   }
 }
 
@@ -95,14 +101,15 @@ fn run(options: Options) {
 
   // The file is looked at once the whole batch has been read, since it may be saved until then.
   claim before save_gauges(file, _) {
-    after io.Reader.read_all returned _ { refuse_overwriting_tests(file) returned _ }
+    after io.Reader.read_all returned _ { refuse_overwriting(file) returned _ }
   }
 
   claim if succeeds { print returned _ }
 
-  if options.gauges is some(file) { refuse_overwriting_tests(file) }
+  input = read_input(options.file)
+  if options.gauges is some(file) { refuse_overwriting(file) }
 
-  sheet = read_batch(options.file)
+  sheet = parse_batch(input)
   worked = plan.make(sheet, metals.catalogue()) catch found {
     print(report.contradictions(sheet, found))
     fail no_table(options, "the test bends need checking")

@@ -1,6 +1,6 @@
 // These tests run the real main on a simulated machine.
 import server/scenarios {
-  CommandResult, read_file, read_file_bytes, run_command, start_command, write_file,
+  CommandResult, main_host, read_file, read_file_bytes, run_command, start_command, write_file,
 }
 import sim
 import ./units
@@ -313,14 +313,22 @@ test "any file but gauges is kept, whatever the batch, and however late it's sav
   })
 }
 
-test "earlier gauges, and files with no test bends, are replaced" with scenarios {
+test "earlier gauges and empty files are replaced" with scenarios {
   with_tool(() => {
     _ = run_command("drum -g fresh.html")
     _ = run_command("-g g.html", input: sheet_lines + "test 20 90 85")
     earlier = read_file("g.html") else panic("the gauges are missing")
-    write_file("g.html", each(earlier, "", "test\n"))
+    write_file("g.html", each(earlier, "", saved_opening, saved_opening + "test 20 90 85\n"))
     expect run_command("drum -g g.html").exit_code == 0
     expect read_file("g.html") == read_file("fresh.html")
+  })
+}
+
+test "a file that can't be read is kept" with scenarios {
+  with_tool(() => {
+    write_file("kept", saved_opening)
+    main_host().edit_disk(disk => { disk.denied = ["kept"] })
+    expect_no_overwrite(run_command("drum -g kept"))
   })
 }
 

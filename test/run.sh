@@ -30,6 +30,21 @@ expect_text out 'repeat or remove line 11'
 expect_exit 2 "$PROGRAM" missing
 expect_text err 'no such file or folder'
 
+# The file is still empty when the program starts.
+expect_exit 2 sh -c '{ sleep 1; cat drum.txt; } | tee typed.txt | "$PROGRAM" --gauges typed.txt'
+expect_text err overwrite
+cmp drum.txt typed.txt
+
+expect_exit 0 sh -c '"$PROGRAM" drum.txt --gauges /dev/stdout | cat'
+expect_text out '<title>Overbend gauges</title>'
+
+mkfifo pipe
+timeout 60 cat pipe > piped.html &
+expect_exit 0 "$PROGRAM" drum.txt --gauges pipe
+wait
+expect_exit 0 "$PROGRAM" drum.txt --gauges saved.html
+cmp saved.html piped.html
+
 if [ -c /dev/full ]; then
   expect_exit 3 sh -c '"$PROGRAM" drum.txt > /dev/full'
   expect_text err 'the output is incomplete'
