@@ -163,6 +163,46 @@ test "another test is asked for only where it would help" with scenarios {
   })
 }
 
+const one_test_lines = "thickness 0.9\nstretch 12%\nangles 90\ntest 21.3 90 80\n"
+
+test "a pipe that's likely too springy asks for a test, if some metal could use it" with scenarios {
+  with_tool(() => {
+    result = run_command("", input: one_test_lines + "pipes 400 2000")
+    expect result.exit_code == 1 and result.stdout == """
+      Sheet 0.9 mm thick, with a stretch limit of 12%
+      Fitted to 1 test bend read to within 1°, which leaves 3,921 possible metals
+
+      400 mm pipe: stretches the surface 0.3%
+        Likely too springy for 90°, even with a full turn around this pipe.
+        The tests leave some doubt. Test this pipe near the angle that you want.
+
+      2000 mm pipe: stretches the surface 0.1%
+        Likely too springy for 90°, even with a full turn around this pipe.
+
+      """
+
+    expect run_command("", input: one_test_lines + "pipes 400\ntest 400 180 90").exit_code == 0
+  })
+}
+
+test "so it does beside a pipe that has rows and a gauge" with scenarios {
+  with_tool(() => {
+    write_file("old.html", saved_opening + "<style>\n")
+    result = run_command("--gauges old.html", input: one_test_lines + "pipes 21.3 400")
+    expect result.exit_code == 0 and result.stdout.contains("""
+         90°     101°  100-103°      19.6 mm  6.3 mm
+
+      400 mm pipe: stretches the surface 0.3%
+        Likely too springy for 90°, even with a full turn around this pipe.
+        The tests leave some doubt. Test this pipe near the angle that you want.
+
+      Angles are turned from flat.
+      """)
+
+    expect read_file("old.html")?.count("<svg") == 1
+  })
+}
+
 test "a row that some metals can't reach says so" with scenarios {
   with_tool(() => {
     result = run_command("", input: sheet_lines + "pipes 150\ntest 20 90 80\nangles 90")
