@@ -102,6 +102,43 @@ test "each pipe's section reads back as what was worked out for it" (_seed: u16)
   }
 }
 
+// A test could change what's said of this angle, and none on this pipe ended at half of it.
+fn is_unsettled(sheet: Batch, pipe: Length, wanted: Int, answers: (Int, Int, Int)) -> Bool {
+  (low, middle, high) = answers
+  is_in_doubt = if middle > 360 {
+    low <= 360
+  } else {
+    [low, high].any(answer => F64((answer - middle).abs()) > 2.0 * F64(sheet.tolerance))
+  }
+
+  is_in_doubt
+    and sheet.tests.all(made => made.pipe != pipe or F64(made.sprang_to) < F64(wanted) / 2.0)
+}
+
+test "a section ends by asking for one test, just when any of its angles is unsettled" (
+  _seed: u16,
+) {
+  catalogue = metals.spread(5, 100)
+  sample = each(samples.any_batch(catalogue), samples.any_batch_with_parts(catalogue))
+  sheet = Batch { ..sample, pipes: sample.pipes + sample.tests.map(made => made.pipe) }
+  worked = plan.make(sheet, catalogue) catch _ { return }
+  sections = workshop_table(sheet, worked).split_text("\n\n").list()
+
+  request = "\n  The tests leave some doubt. Test this pipe near the angle that you want."
+  candidates = plain.fitting(catalogue, sheet)
+  for i, pipe in sheet.pipes {
+    section = sections[1 + i]
+    var is_asked = false
+    for at, answers in plain.angles(candidates, sheet, pipe) {
+      if is_unsettled(sheet, pipe, plain.wanted_angles(sheet, pipe)[at], answers) {
+        is_asked = not section.contains("REFUSED")
+      }
+    }
+
+    expect section.ends_with(request) == is_asked and section.count(request) == Int(is_asked)
+  }
+}
+
 test "a refused pipe's section points to the smallest pipe that isn't refused" (_seed: u16) {
   catalogue = metals.spread(5, 100)
   sheet = samples.any_batch(catalogue)
