@@ -28,7 +28,7 @@
 - A row's lengths come from the same metal as its "bend to". They're measured at the middle of the sheet, with no K-factor.
 - An angle is "likely too springy", and gets no row or gauge line, if most of the fitting metals need more than a full turn.
 - A pipe within the limit isn't recommended if the sheet is too springy to make any of the angles on it.
-- Another test is asked for when some metal's answer is over twice the tolerance from the table's, and no test on that pipe ended at half the wanted angle or more.
+- A pipe's section asks once for another test if one of its angles is in doubt, and no test on that pipe ended at half that angle or more. A row is in doubt if some metal's answer is over twice the tolerance from the table's. A too-springy angle is in doubt if some metal makes it within a full turn.
 - There's no "deduct" past 180°. A row never warns that legs meet: only a part does.
 - Gauge lines less than 5° apart go on separate pages. A pipe over 115 mm isn't drawn, and its lines meet at a point.
 - With no table, the gauges file is left as it was.

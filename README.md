@@ -36,6 +36,8 @@ and `angles` can be repeated. With no file named, the batch is read from standar
 - **bend to** is the middle answer among the metals that fit your tests, and **could be** spans them.
 - **flat length** is how much sheet goes into the curve.
 - **deduct** comes off the legs' outside lengths. An L of 50 by 50 takes 50 + 50 - 5.9 = 94.1 mm.
+- **Likely too springy** means that most of those metals need over a full turn. If some don't, and no
+  test on that pipe ended at half the angle or more, you're asked to test the pipe.
 
 Open the gauges in a browser, and print them at 100%. If tests contradict each other, they're named
 and there's no table. The exit code is 0 for a table, 1 if the tests or the pipes allow none, 2 for
@@ -158,6 +160,7 @@ The tests cover the rest:
 - The tests that are named as contradictory are compared with a search of every group of tests.
 - A flat length is what lay on the pipe at "bend to", and each deduction agrees with a drawing.
 - The printed rows, ranges, suggestions and contradictions are read back, on generated batches.
+  Another test is asked for just where the plain solver finds doubt.
 - Generated parts print exactly as a plain layout does (src/layout.tests), with their ranges,
   warnings and refusals, and their legs are measured from the printed marks.
 - Generated curves print as a plain solver's do, which tries every pipe in turn (src/sizing.tests).

@@ -28,8 +28,11 @@ pub data Bend {
 
 pub type Outcome = refused | allowed(Table)
 
-// `too_springy` has the angles that would take more than a full turn.
-pub data Table { bends: List<Bend>, too_springy: List<WholeAngle> }
+pub data Table {
+  bends: List<Bend>,
+  too_springy: List<WholeAngle>,  // most of the metals would take more than a full turn
+  long_shots: List<WholeAngle>,   // those of `too_springy` that some metal can make
+}
 
 pub data Former { pipe: Length, outcome: Outcome }
 
@@ -114,6 +117,13 @@ spec fn is_table_of(found: Table, shares: [Kept], angles: [WholeAngle]) -> Bool 
     }
 }
 
+// An angle is a long shot exactly when it's too springy for most of the metals, but not for all.
+spec fn has_long_shots_of(found: Table, shares: [Kept]) -> Bool {
+  found.long_shots == found.too_springy.filter(wanted => any angle in answers(shares, wanted) {
+    angle <= full_turn
+  })
+}
+
 // Bent to any row's angle, some one of the metals ends within half a degree of what was wanted.
 spec fn is_on_target(found: Table, shares: [Kept]) -> Bool {
   every bend in found.bends {
@@ -131,9 +141,10 @@ pub fn springback(shares: [Kept]) -> overbend.Summary {
 fn table_for(shares: [Kept], sheet: Batch, pipe: Length, wanted_angles: [WholeAngle]) -> Table {
   claim is_table_of(result, shares, wanted_angles)
   claim is_on_target(result, shares)
+  claim has_long_shots_of(result, shares)
 
   sprung = springback(shares)
-  var bends = List<Bend>(), too_springy = List<WholeAngle>()
+  var bends = List<Bend>(), too_springy = List<WholeAngle>(), long_shots = List<WholeAngle>()
   for wanted in wanted_angles {
     angles = overbend.summarize(overbend.search_all(shares, wanted))
 
@@ -144,12 +155,13 @@ fn table_for(shares: [Kept], sheet: Batch, pipe: Length, wanted_angles: [WholeAn
     prove (angles.middle == out_of_reach) == is_too_springy(shares, wanted)
     if angles.middle == out_of_reach {
       too_springy.push(wanted)
+      if angles.low < out_of_reach { long_shots.push(wanted) }
     } else {
       bends.push(table_row(sheet, pipe, sprung, wanted, angles))
     }
   }
 
-  Table { bends, too_springy }
+  Table { bends, too_springy, long_shots }
 }
 
 pub fn outcome(fitting: [Family], sheet: Batch, pipe: Length, angles: [WholeAngle]) -> Outcome {

@@ -8,7 +8,7 @@ import ./marks { Marks, ShortLeg }
 import ./overbend { out_of_reach }
 import ./plan { Bend, Plan, Table }
 import ./sizing { Sizing }
-import ./units { Degrees, Length, short }
+import ./units { Degrees, Length, WholeAngle, short }
 
 const legend = """
   Angles are turned from flat. Hold the sheet snug on the pipe at "bend to", and let go.
@@ -44,14 +44,15 @@ fn rows(bends: [Bend]) -> List<Text> {
   unicode.format_table(cells, [:right, :right, :right, :right, :right]).lines().map(row => "{row}")
 }
 
-// Some metal's answer is further from the table's than two readings could differ, and no test on
-// this pipe got even halfway to the angle.
+// No test on this pipe got even halfway to the angle.
+fn is_untested(sheet: Batch, pipe: Length, wanted: WholeAngle) -> Bool {
+  not sheet.tests.any(made => made.pipe == pipe and made.sprang_to * 2 >= Degrees(wanted))
+}
+
+// The row is untested, and some metal's answer is further from it than two readings could differ.
 fn needs_a_test(sheet: Batch, pipe: Length, bend: Bend) -> Bool {
   doubt = max(bend.high - bend.bend_to, bend.bend_to - bend.low)
-  100 * doubt > 2 * sheet.tolerance.units
-    and not sheet.tests.any(
-      made => made.pipe == pipe and made.sprang_to * 2 >= Degrees(bend.wanted)
-    )
+  100 * doubt > 2 * sheet.tolerance.units and is_untested(sheet, pipe, bend.wanted)
 }
 
 fn allowed_section(sheet: Batch, pipe: Length, found: Table) -> Text {
@@ -68,7 +69,8 @@ fn allowed_section(sheet: Batch, pipe: Length, found: Table) -> Text {
     text.add("\n  Likely too springy for {angles}, even with a full turn around this pipe.")
   }
 
-  if found.bends.any(bend => needs_a_test(sheet, pipe, bend)) {
+  if found.bends.any(bend => needs_a_test(sheet, pipe, bend))
+      or found.long_shots.any(wanted => is_untested(sheet, pipe, wanted)) {
     text.add("\n  The tests leave some doubt. Test this pipe near the angle that you want.")
   }
 

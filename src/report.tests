@@ -44,6 +44,13 @@ test "another test is asked for just past twice the tolerance, on either side" {
   expect needs_a_test(sheet, 20, spanning(low, 100, high)) == is_asked
 }
 
+test "a long shot asks for a test until one on its own pipe has ended at half the angle" {
+  (made, is_asked) = each(("20 360 44.99", true), ("20 360 45", false), ("20.001 360 45", true))
+  sheet = batch.parse("thickness 1\nstretch 5%\npipes 20\ntest {made}")
+  found = Table { bends: [], too_springy: [90, 180], long_shots: [90] }
+  expect allowed_section(sheet, 20, found).contains("some doubt") == is_asked
+}
+
 // The least and the most that a cell such as 94-95° tells its reader to expect.
 fn read_range(cell: Str) -> (Int?, Int?) {
   if cell.strip_suffix("° or more") is some(low) { return (low.to_int(), 361) }
