@@ -57,6 +57,75 @@ test "a stray test is named, and there's no table" with scenarios {
   })
 }
 
+test "two named tests that contradict each other are in each other's lists" with scenarios {
+  input = """
+    thickness 0.9
+    stretch 12%
+    pipes 21.3
+    test 21.3 90 86
+    test 21.3 90 80
+    test 21.3 90 74
+    """
+
+  with_tool(() => {
+    result = run_command("", input: input)
+    expect result.exit_code == 1 and result.stdout == """
+      There's no table, because no metal fits all the test bends within 1°.
+
+      The test on line 5 (21.3 mm pipe, 90° sprang back to 80°) contradicts:
+        line 4 (21.3 mm pipe, 90° sprang back to 86°)
+        line 6 (21.3 mm pipe, 90° sprang back to 74°)
+
+      The test on line 6 (21.3 mm pipe, 90° sprang back to 74°) contradicts:
+        line 4 (21.3 mm pipe, 90° sprang back to 86°)
+        line 5 (21.3 mm pipe, 90° sprang back to 80°)
+
+      There's no telling which is wrong. Repeat them, or add another test.
+
+      """
+  })
+}
+
+test "a test can have both kinds of list, and one that fits no metal is in none" with scenarios {
+  input = """
+    thickness 0.9
+    stretch 12%
+    pipes 21.3
+    test 12 180 176
+    test 114.3 180 148
+    test 60.3 180 158
+    test 21.3 180 172
+    test 21.3 90 75
+    test 21.3 90 94
+    """
+
+  with_tool(() => {
+    result = run_command("", input: input)
+    expect result.exit_code == 1 and result.stdout == """
+      There's no table, because no metal fits all the test bends within 1°.
+
+      The test on line 5 (114.3 mm pipe, 180° sprang back to 148°) contradicts:
+        line 8 (21.3 mm pipe, 90° sprang back to 75°)
+
+      The test on line 5 (114.3 mm pipe, 180° sprang back to 148°) contradicts these taken together:
+        line 4 (12 mm pipe, 180° sprang back to 176°)
+        line 6 (60.3 mm pipe, 180° sprang back to 158°)
+
+      The test on line 8 (21.3 mm pipe, 90° sprang back to 75°) contradicts:
+        line 4 (12 mm pipe, 180° sprang back to 176°)
+        line 5 (114.3 mm pipe, 180° sprang back to 148°)
+        line 6 (60.3 mm pipe, 180° sprang back to 158°)
+        line 7 (21.3 mm pipe, 180° sprang back to 172°)
+
+      The test on line 9 (21.3 mm pipe, 90° sprang back to 94°) ends more bent than it was held.
+        Count angles from flat, and not inside the corner.
+
+      There's no telling which is wrong. Repeat them, or add another test.
+
+      """
+  })
+}
+
 test "every stray is to be repeated, if two or more other tests agree" with scenarios {
   (tests, ending) = each(
     ("test 20 90 75\ntest 20 90 85\ntest 20 90 65\ntest 20 90 85", "remove line 4 and line 6.\n"),
