@@ -35,10 +35,26 @@ spec fn rules_out(fits: [BitSet], position: Size, metal: Size) -> Bool {
   fits.get(position) is some(fit) and not fit.has(metal)
 }
 
-// Some test is named, and none is accused falsely.
+// Some metal explains each of the two tests, but none explains both.
+spec fn are_opposed(one: BitSet, other: BitSet) -> Bool {
+  (any metal: Size { one.has(metal) })
+    and (any metal: Size { other.has(metal) })
+    and every metal: Size { not (one.has(metal) and other.has(metal)) }
+}
+
+// Every test that the suspect contradicts as a pair is listed.
+spec fn is_complete(clash: Clash, suspect: BitSet, fits: [BitSet]) -> Bool {
+  every position, fit in fits {
+    if are_opposed(suspect, fit) { clash is :with_each(others) and others.has(position) }
+  }
+}
+
+// Some test is named, none is accused falsely, and no pair with a suspect in it is left out.
 spec fn is_fair(found: Disagreement, fits: [BitSet]) -> Bool {
   not found.suspects.is_empty() and every suspect in found.suspects {
-    fits.get(suspect.position) is some(own) and is_real(suspect.clash, own, fits)
+    fits.get(suspect.position) is some(own)
+      and is_real(suspect.clash, own, fits)
+      and is_complete(suspect.clash, own, fits)
   }
 }
 
@@ -106,6 +122,7 @@ fn disagreement(fits: [BitSet]) -> Disagreement {
 
 fn clash(suspect: BitSet, fits: [BitSet], agreeing: [Size]) -> Clash {
   claim is_real(result, suspect, fits)
+  claim is_complete(result, suspect, fits)
 
   if suspect.is_empty() { return :impossible }
 
