@@ -17,6 +17,7 @@
 11. A curve's pipe leaves at least the radius that I asked for, and one 0.1 mm smaller wouldn't.
 12. Curves change nothing in the table, the parts, the gauges or the exit code.
 13. Gauges never replace anything of mine but older gauges or an empty file.
+14. Every pairwise contradiction of a named test is listed, unless one of the two fits no metal.
 
 ## Other rules that a user would notice
 - A bend that stretches the surface exactly to the limit is allowed. Stretch is printed rounded up to 0.1%.
@@ -24,7 +25,8 @@
 - All lengths are millimetres. They run from 0.001 mm to 100 m, and wanted angles from 1° to 360°. The tolerance is at least 0.5°, since the possible metals are too far apart for less.
 - Pipes and angles are sorted, and repeats are dropped. A test's pipe is in the table, or is suggested, only if `pipes` lists it.
 - A test bend that went past the stretch limit is learned from, though its pipe is refused.
-- Tests agree if one metal explains them all. When they don't, the ones outside a largest agreeing group are named, each with all that it contradicts, however long the list.
+- Tests agree if one metal explains them all. When they don't, the ones outside a largest agreeing group are named.
+- A named test's "contradicts:" list is in the file's order, however long. A test that fits no metal is in nobody's list. "taken together" follows only if no unnamed test contradicts it alone.
 - A row's lengths come from the same metal as its "bend to". They're measured at the middle of the sheet, with no K-factor.
 - An angle is "likely too springy", and gets no row or gauge line, if most of the fitting metals need more than a full turn.
 - A pipe within the limit isn't recommended if the sheet is too springy to make any of the angles on it.

@@ -115,8 +115,10 @@ Reading your file, and turning the answers into words, numbers and drawings, are
   the choice of possible metals, are only tested.
 - **Contradictions.** Your tests are accepted exactly when some one metal explains them all.
   Otherwise at least one test is named, and no metal explains both it and what it's said to
-  contradict. Two readings of the same bend always contradict if they differ by at least twice the
-  tolerance plus 0.5°. Naming as few tests as possible, and noticing a tie, are only tested.
+  contradict. Every test that it contradicts as a pair is listed, unless one of the two fits no
+  metal. Two readings of the same bend always contradict if they differ by at least twice the
+  tolerance plus 0.5°. Naming as few tests as possible, noticing a tie, and keeping a list in order
+  and free of tests that fit no metal are only tested.
 - **The angles.** Each fitting metal's answer is the whole degree that springs back nearest to the
   wanted angle, and is never less than that angle. "bend to" is the middle answer, and "could be"
   runs from the lowest to the highest. Ties go to the smaller angle. An angle is left out exactly

@@ -3,9 +3,13 @@
 import bitset { BitSet }
 
 pub type Clash =
-  | impossible             // no metal explains it, even by itself
-  | with_each(List<Size>)  // it contradicts each of these
-  | with_all(List<Size>)   // it contradicts these together, but no fewer of them
+  | impossible  // no metal explains it, even by itself
+  | contradicts(Opponents)
+
+pub data Opponents {
+  singly: List<Size>,    // it contradicts each of these, whether or not they're suspects
+  together: List<Size>,  // if there are any, it contradicts these together, but no fewer of them
+}
 
 pub data Suspect { position: Size, clash: Clash }
 
@@ -23,9 +27,14 @@ spec fn is_real(clash: Clash, suspect: BitSet, fits: [BitSet]) -> Bool {
     if suspect.has(metal) {
       match clash {
         :impossible => false
-        :with_each(others) => not others.is_empty()
-          and every other in others { rules_out(fits, other, metal) }
-        :with_all(others) => any other in others { rules_out(fits, other, metal) }
+        :contradicts(Opponents { singly, together }) => {
+          (every other in singly { rules_out(fits, other, metal) })
+            and if together.is_empty() {
+              not singly.is_empty()
+            } else {
+              any other in together { rules_out(fits, other, metal) }
+            }
+        }
       }
     }
   }
@@ -45,7 +54,9 @@ spec fn are_opposed(one: BitSet, other: BitSet) -> Bool {
 // Every test that the suspect contradicts as a pair is listed.
 spec fn is_complete(clash: Clash, suspect: BitSet, fits: [BitSet]) -> Bool {
   every position, fit in fits {
-    if are_opposed(suspect, fit) { clash is :with_each(others) and others.has(position) }
+    if are_opposed(suspect, fit) {
+      clash is :contradicts(others) and others.singly.has(position)
+    }
   }
 }
 
@@ -120,16 +131,26 @@ fn disagreement(fits: [BitSet]) -> Disagreement {
   }
 }
 
+// A test that fits no metal says nothing against another.
+fn opposes(fit: BitSet, suspect: BitSet) -> Bool { not fit.has_any(suspect) and not fit.is_empty() }
+
 fn clash(suspect: BitSet, fits: [BitSet], agreeing: [Size]) -> Clash {
   claim is_real(result, suspect, fits)
   claim is_complete(result, suspect, fits)
 
   if suspect.is_empty() { return :impossible }
 
-  direct = agreeing.filter(position => not fits[position].has_any(suspect))
-  if not direct.is_empty() { return :with_each(direct) }
+  singly = positions(fits.size).filter(position => opposes(fits[position], suspect))
+  prove every position, fit in fits {
+    if opposes(fit, suspect) { singly.has(position) }
+  }
 
-  // Each round adds tests until no metal is left. The last one added is needed, so it's kept.
+  if agreeing.any(position => opposes(fits[position], suspect)) {
+    return :contradicts(Opponents { singly, together: [] })
+  }
+
+  // It takes several of the agreeing tests to rule the suspect out. Each round adds tests until no
+  // metal is left. The last one added is needed, so it's kept.
   var needed = List<Size>(), left = suspect
   while not left.is_empty() {
     invariant every metal: Size {
@@ -143,7 +164,7 @@ fn clash(suspect: BitSet, fits: [BitSet], agreeing: [Size]) -> Clash {
     left.retain_all(fits[position])
   }
 
-  :with_all(needed.sorted())
+  :contradicts(Opponents { singly, together: needed.sorted() })
 }
 
 fn first_to_exhaust(take left: BitSet, fits: [BitSet], agreeing: [Size]) -> Size {

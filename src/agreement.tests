@@ -26,15 +26,16 @@ fn expect_fair(masks: [u8], found: Disagreement) {
     own = masks[suspect.position]
     match suspect.clash {
       :impossible => expect own == 0
-      :with_each(others) => {
-        expect own != 0 and not others.is_empty()
-        expect others == cleared.filter(other => (own & masks[other]) == 0)
-      }
-      :with_all(others) => {
-        expect others.size >= 2 and (own & shared_by(masks, others)) == 0
-        expect shared_by(masks, others) != 0
-        for spared in others {
-          expect (own & shared_by(masks, others.filter(other => other != spared))) != 0
+      :contradicts(Opponents { singly, together }) => {
+        expect own != 0
+        expect singly == everyone.filter(other => masks[other] != 0 and (own & masks[other]) == 0)
+        expect together.is_empty() == singly.any(other => cleared.has(other))
+        if together.is_empty() { continue }
+
+        expect together.size >= 2 and (own & shared_by(masks, together)) == 0
+        expect shared_by(masks, together) != 0
+        for spared in together {
+          expect (own & shared_by(masks, together.filter(other => other != spared))) != 0
         }
       }
     }
@@ -64,14 +65,18 @@ test "so it is for any four tests of four metals" {
 
 test "three tests can contradict each other when no two of them do" {
   expect common_metals([as_set(0b011), as_set(0b110), as_set(0b101)]) fails Disagreement {
-    suspects: [Suspect { position: 1, clash: :with_all([0, 2]) }],
+    suspects: [
+      Suspect { position: 1, clash: :contradicts(Opponents { singly: [], together: [0, 2] }) },
+    ],
     is_tied: true,
   }
 }
 
 test "one stray test is outvoted" {
   expect common_metals([as_set(0b100), as_set(0b011), as_set(0b001)]) fails Disagreement {
-    suspects: [Suspect { position: 0, clash: :with_each([1, 2]) }],
+    suspects: [
+      Suspect { position: 0, clash: :contradicts(Opponents { singly: [1, 2], together: [] }) },
+    ],
     is_tied: false,
   }
 }

@@ -2,7 +2,7 @@
 // are laid out from its rows, and each curve gets a row on a pipe of its own.
 import bitset { BitSet }
 import ./batch { Batch }
-import ./agreement { Disagreement }
+import ./agreement { Disagreement, Opponents }
 import ./fit
 import ./formers { Advice, overstretches }
 import ./layout { Layout }
@@ -204,9 +204,14 @@ pub spec fn is_borne_out(found: Disagreement, sheet: Batch, catalogue: [Family])
     every metal in listed(catalogue) {
       rules_out(sheet, suspect.position, metal) or match suspect.clash {
         :impossible => false
-        :with_each(others) => not others.is_empty()
-          and every other in others { rules_out(sheet, other, metal) }
-        :with_all(others) => any other in others { rules_out(sheet, other, metal) }
+        :contradicts(Opponents { singly, together }) => {
+          (every other in singly { rules_out(sheet, other, metal) })
+            and if together.is_empty() {
+              not singly.is_empty()
+            } else {
+              any other in together { rules_out(sheet, other, metal) }
+            }
+        }
       }
     }
   }

@@ -223,26 +223,33 @@ fn described(bend: TestBend) -> Text {
     + "{short(bend.sprang_to)}°)"
 }
 
+// With no tests, there's no heading either.
+fn test_list(sheet: Batch, heading: Str, positions: [Size]) -> Text {
+  if positions.is_empty() { return "" }
+
+  var text = "{heading}\n"
+  for position in positions { text.add("  {described(sheet.tests[position])}\n") }
+  text
+}
+
 pub fn contradictions(sheet: Batch, found: Disagreement) -> Text {
   var text = "There's no table, because no metal fits all the test bends within "
     + "{short(sheet.tolerance)}°.\n"
 
   for suspect in found.suspects {
     bend = sheet.tests[suspect.position]
-    (verdict, others): (Str, List<Size>) = match suspect.clash {
+    heading = "\nThe test on {described(bend)}"
+    text.add(match suspect.clash {
       :impossible if bend.sprang_to > bend.bent_to => {
-        (
-          "ends more bent than it was held.\n  Count angles from flat, and not inside the corner.",
-          [],
-        )
+        "{heading} ends more bent than it was held.\n"
+          + "  Count angles from flat, and not inside the corner.\n"
       }
-      :impossible => ("fits no likely metal.\n  Check its numbers, and the thickness.", [])
-      :with_each(tests) => ("contradicts:", tests)
-      :with_all(tests) => ("contradicts these taken together:", tests)
-    }
-
-    text.add("\nThe test on {described(bend)} {verdict}\n")
-    for other in others { text.add("  {described(sheet.tests[other])}\n") }
+      :impossible => "{heading} fits no likely metal.\n  Check its numbers, and the thickness.\n"
+      :contradicts(others) => {
+        test_list(sheet, "{heading} contradicts:", others.singly)
+          + test_list(sheet, "{heading} contradicts these taken together:", others.together)
+      }
+    })
   }
 
   lines = listed(found.suspects.map(suspect => "line {sheet.tests[suspect.position].line}"))

@@ -170,7 +170,7 @@ fn can_agree(catalogue: [metals.Family], sheet: Batch, tests: [TestBend]) -> Boo
   tests.is_empty() or not plain.fitting(catalogue, Batch { ..sheet, tests }).is_empty()
 }
 
-test "the plain solver bears out each contradiction that's printed" (_seed: u16) {
+test "the plain solver bears out each printed contradiction, and finds no more pairs" (_seed: u16) {
   // The last test is made on a sheet of any thickness and metal.
   catalogue = metals.spread(5, 100)
   honest = samples.any_batch(catalogue)
@@ -179,11 +179,20 @@ test "the plain solver bears out each contradiction that's printed" (_seed: u16)
 
   _ = plan.make(sheet, catalogue) catch found {
     var cleared = copy sheet.tests
-    for paragraph in contradictions(sheet, found).split_text("\n\n") {
+    printed = contradictions(sheet, found)
+    for paragraph in printed.split_text("\n\n") {
       [suspect] = quoted(sheet, paragraph.cut('\n').0) else continue
       expect not can_agree(catalogue, sheet, quoted(sheet, paragraph))
       expect can_agree(catalogue, sheet, [suspect]) == paragraph.contains("contradicts")
       cleared.retain(bend => bend != suspect)
+
+      opposed = sheet.tests.filter(other => {
+        [suspect, other].all(bend => can_agree(catalogue, sheet, [bend]))
+          and not can_agree(catalogue, sheet, [suspect, other])
+      })
+
+      list = printed.cut_text("{described(suspect)} contradicts:\n").1 else ""
+      expect list.cut_text("\n\n").0.trim() == opposed.map(described).join("\n  ")
     }
 
     expect can_agree(catalogue, sheet, cleared)
