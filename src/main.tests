@@ -734,17 +734,47 @@ test "a curve is printed when the table has no rows, and the exit code stays 1" 
 }
 
 test "a curve's pipe may be at the stretch limit, but not past it" with scenarios {
-  (pipe, exit_code, advice) = each(
-    (20, 0, "Use the 20 mm pipe instead."),
-    (6, 1, "None of your pipes is large enough. It takes 19 mm or more."),
-  )
-
+  (pipe, exit_code) = each((20, 0), (6, 1))
+  advice = "The smallest pipe within the limit is 19 mm, and leaves an inside radius of 10.0 mm."
   input = "thickness 1\nstretch 5%\npipes {pipe}\ntest 20 90 85\ncurve 10 90\ncurve 9.99 90\n"
   with_tool(() => {
     expect_curves(input, exit_code, """
       Curve of 90° at 10 mm radius: 19 mm pipe, bend to 95° (could be 94-96°), flat length 16.6 mm
       Curve of 90° at 9.99 mm radius: REFUSED, as it would stretch the surface 5.1%. {advice}
       """)
+  })
+}
+
+test "a refused curve points to the smallest pipe within the limit, whatever the table has"
+    with scenarios {
+  (pipes, angles, exit_code, table_advice) = each(
+    ("6 600", 90, 0, "Use the 600 mm pipe instead."),
+    ("6 21.3", 360, 1, "The 21.3 mm pipe is within the limit, but the sheet is likely too springy"),
+  )
+
+  input = drum_lines.replace("pipes 6 21.3 60.3", "pipes {pipes}\nangles {angles}")
+    + "curve 3.3 90\ncurve 3.35 90\ncurve 2 360\ncurve 2 90\n"
+
+  with_tool(() => {
+    expect run_command("", input: input).stdout.contains("13.1%\n  {table_advice}")
+    expect_curves(input, exit_code, """
+      Curve of 90° at 3.3 mm radius: REFUSED, as it would stretch the surface 12.2%. The smallest pipe within the limit is 6.6 mm, and leaves an inside radius of 3.4 mm.
+      Curve of 90° at 3.35 mm radius: 6.6 mm pipe, bend to 92° (could be 91-93°), flat length 6.0 mm
+      Curve of 360° at 2 mm radius: REFUSED, as it would stretch the surface 18.4%. The smallest pipe within the limit is 6.6 mm, but the sheet is likely too springy for it.
+      Curve of 90° at 2 mm radius: REFUSED, as it would stretch the surface 18.4%. The smallest pipe within the limit is 6.6 mm, and leaves an inside radius of 3.4 mm.
+      """)
+  })
+}
+
+test "that pipe may be 100 m, but no more" with scenarios {
+  (thickness, ending) = each(
+    ("25000", "is 100000 mm, but the sheet is likely too springy for it.\n"),
+    ("25000.001", "%. No pipe up to 100 m is within the limit.\n"),
+  )
+
+  input = "thickness {thickness}\nstretch 20%\npipes 100000\ntest 100000 90 88\ncurve 50 360\n"
+  with_tool(() => {
+    expect run_command("", input: input).stdout.ends_with(ending)
   })
 }
 
