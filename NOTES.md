@@ -1,11 +1,11 @@
 # Notes
 
 ## Open questions about the spec
-- **Should a curve that's refused for stretch point to another pipe?** The ticket asks only for the reason, but SPEC.md and rule 2 ask for a larger pipe, so the line ends with the table's advice. That pipe leaves a wider curve than the one asked for.
+None.
 
 ## Rules that must always hold
 1. I'm never given an angle or a gauge for a bend that would stretch the surface past my limit, and no pipe within the limit is refused.
-2. When a pipe is refused, I'm pointed to my smallest pipe that's within the limit, if I have one.
+2. When a pipe is refused in the table or a part, I'm pointed to my smallest pipe that's within the limit, if I have one. A curve that's refused for stretch points to the smallest pipe within the limit, mine or not.
 3. Every angle in the table is a whole degree, and is the one that a plain solver finds.
 4. If I bend to the table's angle and let go, the sheet ends up at the angle I wanted, as nearly as my tests can tell.
 5. Tests that contradict each other are named, and never averaged into a table. Tests that agree aren't accused.
@@ -18,6 +18,7 @@
 12. Curves change nothing in the table, the parts, the gauges or the exit code.
 13. Gauges never replace anything of mine but older gauges or an empty file.
 14. Every pairwise contradiction of a named test is listed, unless one of the two fits no metal.
+15. I'm never pointed to a pipe past my stretch limit.
 
 ## Other rules that a user would notice
 - A bend that stretches the surface exactly to the limit is allowed. Stretch is printed rounded up to 0.1%.
@@ -29,7 +30,7 @@
 - A named test's "contradicts:" list is in the file's order, however long. A test that fits no metal is in nobody's list. "taken together" follows only if no unnamed test contradicts it alone.
 - A row's lengths come from the same metal as its "bend to". They're measured at the middle of the sheet, with no K-factor.
 - An angle is "likely too springy", and gets no row or gauge line, if most of the fitting metals need more than a full turn.
-- A pipe within the limit isn't recommended if the sheet is too springy to make any of the angles on it.
+- One of my pipes isn't recommended if the sheet is too springy to make any of the angles on it. The size given after "None of your pipes is large enough" goes by the stretch limit alone.
 - A pipe's section asks once for another test if one of its angles is in doubt, and no test on that pipe ended at half that angle or more. A row is in doubt if some metal's answer is over twice the tolerance from the table's. A too-springy angle is in doubt if some metal makes it within a full turn.
 - There's no "deduct" past 180°. A row never warns that legs meet: only a part does.
 - Gauge lines less than 5° apart go on separate pages. A pipe over 115 mm isn't drawn, and its lines meet at a point.

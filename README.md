@@ -62,8 +62,10 @@ Each gets a line after the table and before any parts, even if the table has no 
   needn't own it. Its radius and numbers are those that its table would have.
 - The radius is the middle metal's, so a wide **could be** puts the pipe in doubt too.
 - A curve is refused if its pipe is past the stretch limit, if the sheet is likely too springy for
-  its angle, or if even a 100 m pipe is too small. The first of those repeats the table's advice,
-  whose pipe leaves a wider curve than you asked for.
+  its angle, or if even a 100 m pipe is too small.
+- One that's refused for stretch names the smallest pipe within the limit, in the same steps and
+  whatever your `pipes` are. It gives the radius that this pipe leaves, or says that the sheet is
+  likely too springy for the curve's angle on it, or that no pipe up to 100 m is within the limit.
 - Curves change nothing in the table, the parts, the gauges or the exit code, even when refused.
 
 ## Laying out a part
@@ -107,9 +109,9 @@ These rules are proved for every batch. They're about the possible metals, and n
 Reading your file, and turning the answers into words, numbers and drawings, are only tested.
 - **The stretch limit.** A pipe is refused exactly when it would stretch the surface past the limit.
   A refused pipe gets no rows and no gauge.
-- **The suggested pipe** is your smallest within the limit. If you have none, the diameter that
-  you're given is within the limit, and 0.1 mm less wouldn't be. The sheet may still be too springy
-  for that diameter, so add it to `pipes` and run again before you look for one.
+- **The table's suggested pipe** is your smallest within the limit. If you have none, the diameter
+  that you're given is within the limit, and 0.1 mm less wouldn't be. The sheet may still be too
+  springy for that diameter, so add it to `pipes` and run again before you look for one.
 - **The fit.** A table is made from all the possible metals that explain every test, and from no
   others. Working on many metals at once changes no metal's answer. The physics of the layers, and
   the choice of possible metals, are only tested.
@@ -142,6 +144,10 @@ Reading your file, and turning the answers into words, numbers and drawings, are
   tested.
 - **A refused curve.** If it's refused for stretch or springiness, that's true of the pipe that it
   needs. If it's refused as too large, a 100 m pipe wouldn't do.
+- **The pipe that a refused curve points to** is within the stretch limit, and 0.1 mm less wouldn't
+  be. It's called too springy exactly when more than half of the metals need over a full turn for
+  the curve's angle. If there's said to be none, a 100 m pipe is past the limit. Its radius is only
+  tested.
 - **Curves leave the rest alone.** The tables and parts that are worked out are the same with or
   without them. It's only tested that the gauges and the exit code are too.
 

@@ -24,6 +24,12 @@ pub fn is_allowed(thickness: Length, limit: StretchLimit, pipe: Length) -> Bool 
   stretch_percent(thickness, pipe) <= limit
 }
 
+// The least that's within the limit, in steps of 0.1 mm. It may be 0, or over 100 m.
+pub fn least_diameter(thickness: Length, limit: StretchLimit) -> Millimetres {
+  tenths = (thickness.units * (1000 - limit.units)).ceil_div(100 * limit.units)
+  Millimetres.units(100 * tenths)
+}
+
 pub type Advice =
   | use_pipe(Length)        // the smallest of the user's pipes that's allowed
   | find_pipe(Millimetres)  // none is, and this is the least diameter that would be
@@ -53,8 +59,7 @@ pub fn advice(thickness: Length, limit: StretchLimit, pipes: [Length]) -> Advice
     return :use_pipe(pipe)
   }
 
-  tenths = (thickness.units * (1000 - limit.units)).ceil_div(100 * limit.units)
-  :find_pipe(Millimetres.units(100 * tenths))
+  :find_pipe(least_diameter(thickness, limit))
 }
 
 // The pipe for a part's bend that names none: the smallest that's allowed, or else the largest.

@@ -171,8 +171,9 @@ spec fn was_planned(sheet: batch.Batch, worked: plan.Plan) -> Bool {
 claim before report.workshop_table(sheet, worked) { was_planned(sheet, worked) }
 claim before gauges.document(sheet, worked) { was_planned(sheet, worked) }
 
-// No curve is given an angle on a pipe that's past the stretch limit.
+// No curve is given an angle on a pipe that's past the stretch limit, or is pointed to one.
 claim before report.sized_curve(pipe, _) { is_within_limit(pipe) }
+claim before report.smallest_within_limit(pipe, _) { is_within_limit(pipe) }
 
 // A part that's given a blank is one of the batch's, and comes out as it was asked for.
 claim before report.laid_out_section(part, pattern) {

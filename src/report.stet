@@ -7,7 +7,7 @@ import ./layout { BlockedBend, Layout, Pattern }
 import ./marks { Marks, ShortLeg }
 import ./overbend { out_of_reach }
 import ./plan { Bend, Plan, Table }
-import ./sizing { Sizing }
+import ./sizing { Fallback, Sizing }
 import ./units { Degrees, Length, WholeAngle, short }
 
 const legend = """
@@ -105,12 +105,27 @@ fn sized_curve(pipe: Length, row: Bend) -> Text {
     + "flat length {millimetres(row.flat_length)}"
 }
 
-fn curve_line(sheet: Batch, curve: WantedCurve, found: Sizing, suggested: Str) -> Text {
+fn smallest_within_limit(pipe: Length, remark: Str) -> Text {
+  "The smallest pipe within the limit is {short(pipe)} mm, {remark}."
+}
+
+fn curve_advice(instead: Fallback) -> Text {
+  match instead {
+    :usable(pipe, row) => {
+      radius = millimetres(row.inside_radius)
+      smallest_within_limit(pipe, "and leaves an inside radius of {radius}")
+    }
+    :too_springy(pipe) => smallest_within_limit(pipe, "but the sheet is likely too springy for it")
+    :no_pipe => "No pipe up to 100 m is within the limit."
+  }
+}
+
+fn curve_line(sheet: Batch, curve: WantedCurve, found: Sizing) -> Text {
   answer: Text = match found {
     :sized(pipe, row) => sized_curve(pipe, row)
-    :refused_pipe(pipe) => {
+    :refused_pipe(pipe, instead) => {
       stretch = formers.stretch_percent(sheet.thickness, pipe)
-      "REFUSED, as it would stretch the surface {short(stretch)}%. {suggested}"
+      "REFUSED, as it would stretch the surface {short(stretch)}%. {curve_advice(instead)}"
     }
     :too_springy => "REFUSED, as the sheet is likely too springy"
     :no_pipe => "REFUSED, as no pipe up to 100 m leaves so large a radius"
@@ -185,7 +200,7 @@ pub fn workshop_table(sheet: Batch, worked: Plan) -> Text {
   }
 
   // Each curve's line has its own pipe and row.
-  claim before curve_line(_, curve, shown, _) {
+  claim before curve_line(_, curve, shown) {
     any at, found in worked.sizings { sheet.curves.get(at) == curve and identical(found, shown) }
   }
 
@@ -207,7 +222,7 @@ pub fn workshop_table(sheet: Batch, worked: Plan) -> Text {
   if worked.has_bends() { sections.push(legend) }
 
   curves = List.filled_by(sheet.curves.size, at => {
-    curve_line(sheet, sheet.curves[at], worked.sizings[at], suggested)
+    curve_line(sheet, sheet.curves[at], worked.sizings[at])
   })
 
   if not curves.is_empty() { sections.push(curves.join("\n")) }

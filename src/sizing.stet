@@ -86,9 +86,44 @@ fn smallest_pipe(fitting: [Family], thickness: Length, radius: Length) -> Length
   Steps.of(enough).map(diameter)
 }
 
+// The smallest pipe within the stretch limit, and what its table would say of a curve's angle.
+pub type Fallback = usable(Length, Bend) | too_springy(Length) | no_pipe
+
+// The pipe is whole tenths of a millimetre and is within the limit, and 0.1 mm less isn't.
+spec fn is_just_within_limit(sheet: Batch, pipe: Length) -> Bool {
+  pipe.units % 100 == 0
+    and not overstretches(sheet.thickness, sheet.limit, pipe.units)
+    and overstretches(sheet.thickness, sheet.limit, pipe.units - 100)
+}
+
+spec fn is_fallback_of(
+  found: Fallback,
+  curve: WantedCurve,
+  sheet: Batch,
+  candidates: [Metal],
+) -> Bool {
+  match found {
+    :usable(pipe, _) | :too_springy(pipe) => is_just_within_limit(sheet, pipe)
+      and (found is :too_springy(_))
+        == plan.is_too_springy(shares_on(candidates, sheet.thickness, pipe), curve.angle)
+    :no_pipe => overstretches(sheet.thickness, sheet.limit, 100_000_000)
+  }
+}
+
+fn fallback(curve: WantedCurve, sheet: Batch, fitting: [Family]) -> Fallback {
+  proved require sheet.limit < 100  // or else no pipe is refused
+  claim is_fallback_of(result, curve, sheet, listed(fitting))
+
+  pipe = Length.of(formers.least_diameter(sheet.thickness, sheet.limit)) else return :no_pipe
+  :allowed(found) = plan.outcome(fitting, sheet, pipe, [curve.angle])
+    else panic("the least diameter is within the limit")
+  row = found.bends.first() else return :too_springy(pipe)
+  :usable(pipe, row)
+}
+
 pub type Sizing =
-  | sized(Length, Bend)   // the pipe, and the row that its table would have
-  | refused_pipe(Length)  // the pipe is past the stretch limit
+  | sized(Length, Bend)             // the pipe, and the row that its table would have
+  | refused_pipe(Length, Fallback)  // the pipe is past the stretch limit
   | too_springy
   | no_pipe
 
@@ -108,8 +143,9 @@ pub spec fn is_sizing_of(
         row.high,
         overbend.answers(shares_on(candidates, sheet.thickness, pipe), curve.angle),
       )
-    :refused_pipe(pipe) => is_just_enough(candidates, sheet.thickness, pipe, curve.radius)
+    :refused_pipe(pipe, instead) => is_just_enough(candidates, sheet.thickness, pipe, curve.radius)
       and overstretches(sheet.thickness, sheet.limit, pipe.units)
+      and is_fallback_of(instead, curve, sheet, candidates)
     :too_springy => any pipe: Length {
       is_just_enough(candidates, sheet.thickness, pipe, curve.radius)
         and plan.is_too_springy(shares_on(candidates, sheet.thickness, pipe), curve.angle)
@@ -122,8 +158,8 @@ pub fn make(curve: WantedCurve, sheet: Batch, fitting: [Family]) -> Sizing {
   claim is_sizing_of(result, curve, sheet, listed(fitting))
 
   pipe = smallest_pipe(fitting, sheet.thickness, curve.radius) else return :no_pipe
-  :allowed(found) =
-    plan.outcome(fitting, sheet, pipe, [curve.angle]) else return :refused_pipe(pipe)
+  :allowed(found) = plan.outcome(fitting, sheet, pipe, [curve.angle])
+    else return :refused_pipe(pipe, fallback(curve, sheet, fitting))
   row = found.bends.first() else return :too_springy
   :sized(pipe, row)
 }

@@ -39,7 +39,7 @@ test "a pipe that leaves exactly the radius is enough, from 0.1 mm up to 100 m" 
 test "the stretch limit comes before a curve's being too springy" {
   sheet = batch.parse("thickness 1\nstretch 5%\npipes 20\ntest 20 90 85")
   steel = [Family { hardening: 0.0, strengths: [0.002] }]
-  expect make(WantedCurve { radius: 5, angle: 360 }, sheet, steel) is :refused_pipe(_)
+  expect make(WantedCurve { radius: 5, angle: 360 }, sheet, steel) is :refused_pipe(_, _)
   expect make(WantedCurve { radius: 50, angle: 360 }, sheet, steel) is :too_springy
   expect make(WantedCurve { radius: 50, angle: 90 }, sheet, steel) is :sized(_, _)
 }

@@ -50,3 +50,11 @@ grep -q ", p$bends\$" err
 "$PROGRAM" curves.txt > out
 [ "$(grep -c '^Curve of 1° .* mm pipe, bend to' out)" = "$curves" ]
 grep -q '^Curve of 360° at 100000 mm radius: REFUSED, as the sheet is likely too springy$' out
+
+# As many curves that are too tight for the stretch limit.
+{
+  printf 'thickness 1\nstretch 5%%\ntolerance 360\npipes 20\ntest 20 90 85\n'
+  seq "$curves" | sed 's/.*/curve 2 90/'
+} > tight.txt
+"$PROGRAM" tight.txt > out
+[ "$(grep -c 'The smallest pipe within the limit is 19 mm, and leaves' out)" = "$curves" ]
