@@ -663,6 +663,34 @@ test "a bad part exits with 2, and nothing is printed" with scenarios {
   })
 }
 
+// Windows-1252 has the same numbers as Unicode for these letters.
+fn in_old_encoding(text: Str) -> List<u8> { text.char_list().map(letter => u8(Int(letter))) }
+
+test "a name that isn't plain UTF-8 text is refused, and isn't printed" with scenarios {
+  (parts, line) = each(
+    (in_old_encoding("part Tür 40 90 40\npart Tör 50 90 50\n"), 7),
+    (in_old_encoding("part Tür 40 90 40\n"), 7),
+    (copy "angles 90\npart Tür 40 90 40\npart a\u{1b}[2Jb 50 90 50\n".bytes, 9),
+  )
+
+  with_tool(() => {
+    expect run_command("", input: concat([drum_lines, parts])) == CommandResult {
+      exit_code: 2,
+      stderr: "springback: line {line}: part names must be plain UTF-8 text\n",
+    }
+  })
+}
+
+test "a comment may be in an older encoding, beside a name in UTF-8" with scenarios {
+  comment = in_old_encoding("# 90° für das Café\n")
+  input = concat([drum_lines, "part Tür 40 90 40", comment, "part Tör 50 90 50"])
+  with_tool(() => {
+    result = run_command("", input: input)
+    expect result.exit_code == 0
+    expect result.stdout.contains("Part Tür: cut") and result.stdout.contains("Part Tör: cut")
+  })
+}
+
 test "every refused part is named, however many there are" with scenarios {
   names = List.filled_by(3000, i => "bracket-number-{i}")
   input = drum_lines + names.map(name => "part {name} 1 90 1\n").join("")
