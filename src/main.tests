@@ -681,6 +681,38 @@ test "a name that isn't plain UTF-8 text is refused, and isn't printed" with sce
   })
 }
 
+// A name comes back byte for byte if it's plain text, and is otherwise refused.
+fn expect_exact_or_refused(name: [u8]) {
+  // These end a word, so they can't be in a name.
+  if name.any(byte => " \t\n\r\u{c}#".has(byte)) { return }
+
+  is_plain = name.utf8() is some(text)
+    and text.char_list().all(letter => Int(letter) is not (0..=0x1f | 0x7f..=0x9f | 0xfffd))
+
+  sheet = parse_batch(concat([drum_lines, "part ", name, " 40 90 40"])) catch stop {
+    expect not is_plain
+    expect stop == Stop { exit: :bad_input, message: "line 7: part names must be plain UTF-8 text" }
+    return
+  }
+
+  expect is_plain and sheet.parts[0].name.bytes == name
+}
+
+test "any bytes in a name are kept exactly, or refused" (first: u8, rest: List<u8>, text: Text) {
+  expect_exact_or_refused(concat([[first], rest]))
+  expect_exact_or_refused("a{text}")
+}
+
+test "so is each single byte, and each character near the ones that are refused" {
+  for byte in 0..256 { expect_exact_or_refused(['a', u8(byte)]) }
+  for code in 0..256 {
+    for start in [0, 0x2000, 0xff80] {
+      letter = Char.of(u32(start + code)) else panic("it isn't a surrogate")
+      expect_exact_or_refused("{letter}a")
+    }
+  }
+}
+
 test "a comment may be in an older encoding, beside a name in UTF-8" with scenarios {
   comment = in_old_encoding("# 90° für das Café\n")
   input = concat([drum_lines, "part Tür 40 90 40", comment, "part Tör 50 90 50"])
