@@ -38,7 +38,8 @@ None.
 - Older gauges are known by their first three lines, byte for byte. A file that can't be read is never replaced.
 - A file that gauges mustn't replace is reported before any mistake in the batch. `--gauges /dev/stdout >> FILE` goes by that file.
 - If the gauges can't be saved, the table isn't printed.
-- A part's name is any word without a `#`, even a number. `Lid` and `lid` are different names.
+- A part's name is any word of plain UTF-8 text without a `#`, even a number. `Lid` and `lid` are different names.
+- The control characters that a name can't have are U+0000 to U+001F and U+007F to U+009F. A tab or a form feed ends the name, as a space does.
 - A part's numbers are read as on other lines, so `+90` is 90, and `@60.300` is the 60.3 mm pipe. A pipe that isn't listed is reported only once the rest of the file is right.
 - A part's worked-out lengths always have one decimal, as in "It takes 24.0 mm or more".
 - A refused bend's line doesn't say which way it turns.

@@ -82,6 +82,8 @@ table and gauge gain the angles that parts ask of it, and the parts are printed 
       Bend 1: mark 27.9 and 46.2 mm, 21.3 mm pipe, bend to 94° for 90°
       Bend 2: mark 199.8 and 253.0 mm, 60.3 mm pipe, bend to 99° for 90°
 
+- A name has to be plain UTF-8 text, with no control character or U+FFFD. Comments may be in an
+  older encoding.
 - The marks are where each curve starts and ends. Measure them all from the first leg's free edge.
 - **could be** adds up each bend's extremes among the metals that fit. If a bend's row says "or
   more", the length is said to be in doubt instead.
@@ -177,4 +179,5 @@ The tests cover the rest:
   100 mm bar, and fits A4 and Letter. No test uses a browser or a printer, so measure the bar.
 - Generated files that aren't gauges are never replaced, even if they're saved while the batch is
   being read.
-- A batch file is read exactly, and a bad line is named.
+- A batch file is read exactly, and a bad line is named. A part's name is kept byte for byte, or
+  else refused.

@@ -147,6 +147,15 @@ fn Entry.sketched_bend(self, word: Str) -> SketchedBend {
   fail @mistake("'{word}' isn't a bend of 1 to 180 whole degrees, such as 90, -45 or 90@21.3")
 }
 
+fn Entry.part_name(self, word: Str) -> Text {
+  // Bytes that weren't UTF-8 have become U+FFFD by now.
+  if word.has_controls() or word.contains("\u{fffd}") {
+    fail @mistake("part names must be plain UTF-8 text")
+  }
+
+  word
+}
+
 // Returns the part's name too.
 fn Entry.sketch(self) -> (Text, Sketch) {
   if @values.size < 4 or @values.size % 2 != 0 {
@@ -155,12 +164,13 @@ fn Entry.sketch(self) -> (Text, Sketch) {
     )
   }
 
+  name = @part_name(@values[0])
   var legs = List<Length>(), bends = List<SketchedBend>()
   for at, word in @values[1..] {
     if at % 2 == 0 { legs.push(@length(word)) } else { bends.push(@sketched_bend(word)) }
   }
 
-  (@values[0], Sketch { line: @line, legs, bends })
+  (name, Sketch { line: @line, legs, bends })
 }
 
 fn Sketch.with_pipes(self, name: Str, pipes: [Length], usual_pipe: Length) -> Part {
