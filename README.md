@@ -36,8 +36,8 @@ and `angles` can be repeated. With no file named, the batch is read from standar
 - **bend to** is the middle answer among the metals that fit your tests, and **could be** spans them.
 - **flat length** is how much sheet goes into the curve.
 - **deduct** comes off the legs' outside lengths. An L of 50 by 50 takes 50 + 50 - 5.9 = 94.1 mm.
-- **Likely too springy** means that most of those metals need over a full turn. If some don't, and no
-  test on that pipe ended at half the angle or more, you're asked to test the pipe.
+- **Likely too springy** means that most of those metals need over a full turn. If some don't, and
+  no test on that pipe ended at half the angle or more, you're asked to test the pipe.
 
 Open the gauges in a browser, and print them at 100%. If tests contradict each other, they're named
 and there's no table. The exit code is 0 for a table, 1 if the tests or the pipes allow none, 2 for
@@ -97,6 +97,7 @@ There are 66,560 possible metals, each with a strength and a rate of hardening, 
 of thin layers in one SIMD lane (src/metals.stet). The lanes repeat your tests, and then search for
 the overbends of the metals that matched. The example takes about a millisecond. All 360 angles on
 100 pipes, with no metal ruled out, take about 4 seconds. Each curve adds up to about 3 milliseconds.
+Contradictions are listed in pairs, so 2,000 tests that nearly all clash print 180 MB in 3 seconds.
 
 Your sheet lies somewhere between the possible metals, so one of them *explains* a test if it ends
 within the tolerance and another 0.2°. That covers the gaps for a springback of up to 20°, on test
