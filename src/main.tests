@@ -872,3 +872,170 @@ test "a bad curve exits with 2, and nothing is printed" with scenarios {
     expect result.stderr.starts_with("springback: line {line}: ")
   })
 }
+
+test "rough readings in an untidy file get a table, with angles from a corner to a full turn"
+    with scenarios {
+  input = "\u{feff}# rough readings\r\nthickness 1\r\nstretch 7.5%\r\ntolerance 3\r\n"
+    + "pipes 33.7 20\rpipes 20.0\r\nangles 270 90 181 180 90\r\nangles 340 350 360\r\n"
+    + "test 20 90 80\r\ntest 20 90 85\r\n"
+
+  stdout = """
+    Sheet 1 mm thick, with a stretch limit of 7.5%
+    Fitted to 2 test bends read to within 3°, which leaves 3,044 possible metals
+
+    20 mm pipe: stretches the surface 4.8%, and leaves an inside radius of 10.9 mm
+      want  bend to  could be  flat length    deduct
+       90°      98°    97-99°      18.0 mm    5.9 mm
+      180°     196°  195-198°      36.0 mm  -12.1 mm
+      181°     197°  196-199°      36.2 mm         -
+      270°     294°  292-297°      54.0 mm         -
+      Likely too springy for 340°, 350° and 360°, even with a full turn around this pipe.
+
+    33.7 mm pipe: stretches the surface 2.9%, and leaves an inside radius of 19.2 mm
+      want  bend to  could be  flat length    deduct
+       90°     102°  100-106°      31.0 mm    9.5 mm
+      180°     205°  199-212°      62.0 mm  -21.5 mm
+      181°     206°  200-213°      62.3 mm         -
+      270°     307°  299-318°      93.0 mm         -
+      Likely too springy for 340°, 350° and 360°, even with a full turn around this pipe.
+      The tests leave some doubt. Test this pipe near the angle that you want.
+
+    Angles are turned from flat. Hold the sheet snug on the pipe at "bend to", and let go.
+    "could be" covers every metal that fits the tests. "flat length" is the sheet in the curve.
+    For a blank, add up the legs' outside lengths and subtract "deduct", so a negative one adds.
+    Measure legs to where their outer faces would meet, or past 90°, to the outside of the curve.
+
+    """
+
+  with_tool(() => {
+    expect run_command("", input: input) == CommandResult { stdout }
+  })
+}
+
+test "parts named Lid and lid are both laid out, on a pipe that's exactly at the limit"
+    with scenarios {
+  input = """
+    thickness 1
+    stretch 5%
+    pipes 19 18.999
+    angles 90
+    test 18.999 90 87
+    part Lid 30 +90 100
+    part lid 30 -90@19 100
+
+    """
+
+  stdout = """
+    Sheet 1 mm thick, with a stretch limit of 5%
+    Fitted to 1 test bend read to within 1°, which leaves 13,772 possible metals
+
+    18.999 mm pipe: REFUSED, as it would stretch the surface 5.1%
+      Use the 19 mm pipe instead.
+
+    19 mm pipe: stretches the surface 5%, and leaves an inside radius of 9.8 mm
+      want  bend to  could be  flat length  deduct
+       90°      93°    92-94°      16.2 mm  5.4 mm
+
+    Angles are turned from flat. Hold the sheet snug on the pipe at "bend to", and let go.
+    "could be" covers every metal that fits the tests. "flat length" is the sheet in the curve.
+    For a blank, add up the legs' outside lengths and subtract "deduct", so a negative one adds.
+    Measure legs to where their outer faces would meet, or past 90°, to the outside of the curve.
+
+    Part Lid: cut a blank 124.6 mm long (could be 124.5 to 124.6)
+      Bend 1: mark 19.2 and 35.4 mm, 19 mm pipe, bend to 93° for 90°
+
+    Part lid: cut a blank 124.6 mm long (could be 124.5 to 124.6)
+      Bend 1: mark 19.2 and 35.4 mm, 19 mm pipe, bend to 93° for 90°, the other way
+
+    """
+
+  with_tool(() => {
+    expect run_command("", input: input) == CommandResult { stdout }
+  })
+}
+
+test "a test that fits no metal is to be repeated, if the others agree" with scenarios {
+  input = "thickness 1\nstretch 5%\npipes 20\n"
+    + "tolerance 0.5\ntest 20 90 85\ntest 900 90 90\ntest 20 180 170\n"
+
+  with_tool(() => {
+    result = run_command("-g gauges.html", input: input)
+    expect result.exit_code == 1 and result.stdout == """
+      There's no table, because no metal fits all the test bends within 0.5°.
+
+      The test on line 6 (900 mm pipe, 90° sprang back to 90°) fits no likely metal.
+        Check its numbers, and the thickness.
+
+      The other tests agree with each other, so repeat or remove line 6.
+
+      """
+
+    expect result.stderr.contains("no gauges were written") and read_file("gauges.html") is none
+  })
+}
+
+test "the table's advice may be a pipe over 100 m, but a curve's may not" with scenarios {
+  input = """
+    thickness 5000
+    stretch 4%
+    pipes 100000
+    angles 90
+    test 100000 90 85
+    curve 100000 90
+    curve 20000 90
+
+    """
+
+  with_tool(() => {
+    result = run_command("", input: input)
+    expect result.exit_code == 1 and result.stderr == "springback: none of the bends can be made\n"
+    expect result.stdout == """
+      Sheet 5000 mm thick, with a stretch limit of 4%
+      Fitted to 1 test bend read to within 1°, which leaves 7,950 possible metals
+
+      100000 mm pipe: REFUSED, as it would stretch the surface 4.8%
+        None of your pipes is large enough. It takes 120000 mm or more.
+
+      Curve of 90° at 100000 mm radius: REFUSED, as no pipe up to 100 m leaves so large a radius
+      Curve of 90° at 20000 mm radius: REFUSED, as it would stretch the surface 11.5%. No pipe up to 100 m is within the limit.
+
+      """
+  })
+}
+
+test "gauges that can't be saved exit with 3, and the table isn't printed" with scenarios {
+  input = "thickness 0.9\nstretch 12%\npipes 21.3\ntest 21.3 90 86\n"
+  with_tool(() => {
+    result = run_command("--gauges missing/gauges.html", input: input)
+    expect result.exit_code == 3 and result.stdout == ""
+    expect result.stderr.contains("the gauges weren't written")
+  })
+}
+
+test "a file that gauges mustn't replace is reported before a mistake in the batch" with scenarios {
+  with_tool(() => {
+    write_file("notes.txt", "Order more rivets.\n")
+    expect_no_overwrite(run_command("--gauges notes.txt", input: "thicknes 0.9\n"))
+    expect read_file("notes.txt") == "Order more rivets.\n"
+  })
+}
+
+test "two parts with the same name exit with 2" with scenarios {
+  input = "thickness 0.9\nstretch 12%\npipes 21.3\ntest 21.3 90 86\n"
+    + "part lid 15 90 200\npart lid 20 90 200\n"
+
+  with_tool(() => {
+    expect run_command("", input: input) == CommandResult {
+      exit_code: 2,
+      stderr: "springback: line 6: there's already a part named 'lid'\n",
+    }
+  })
+}
+
+test "a stretch limit without its % sign exits with 2" with scenarios {
+  with_tool(() => {
+    result = run_command("", input: "thickness 0.9\nstretch 0.12\npipes 21.3\ntest 21.3 90 86\n")
+    expect result.exit_code == 2 and result.stdout == ""
+    expect result.stderr.starts_with("springback: line 2: '0.12' isn't a stretch")
+  })
+}
