@@ -2,7 +2,8 @@
 // of the pipe, the leg that's held still, and a line for where the other leg has to be bent to.
 import markup
 import ./batch { Batch }
-import ./plan { Bend, Plan }
+import ./geometry { Bend }
+import ./plan { Plan }
 import ./units { Length, full_turn, short }
 
 // In millimetres. With its labels a gauge is 190 wide, which fits both A4 and Letter.

@@ -1,7 +1,8 @@
 // Lays out a part from the rows of its pipes' tables, or finds why it can't be made.
 import ./batch { Part, PartBend }
+import ./geometry { Bend }
 import ./marks { Blank, Curve, ShortLeg, Tenths, picometres }
-import ./plan { Bend, Former }
+import ./plan { Former }
 import ./units { Length, WholeAngle, half_turn }
 
 pub type Obstacle = refused_pipe | too_springy

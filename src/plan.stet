@@ -1,30 +1,16 @@
 // Works out the workshop table: fits the tests, and then tries every angle on every pipe. The parts
 // are laid out from its rows, and each curve gets a row on a pipe of its own.
 import bitset { BitSet }
-import ./batch { Batch }
 import ./agreement { Disagreement, Opponents }
+import ./batch { Batch }
 import ./fit
 import ./formers { Advice, overstretches }
+import ./geometry { Bend }
 import ./layout { Layout }
 import ./metals { Family, Kept, listed, whole }
 import ./overbend { answers, out_of_reach }
 import ./sizing { Sizing }
 import ./units { Length, WholeAngle, full_turn }
-
-// Lengths are in millimetres.
-pub data Bend {
-  wanted: WholeAngle,
-  bend_to: WholeAngle,  // the middle one of the fitting metals' answers
-  low: Int,
-  high: Int,           // may be `out_of_reach`
-  inside_radius: F64,  // after springing back
-  flat_length: F64,    // of the sheet that's in the curve
-  setback: F64,        // how much of each leg's outside length the curve makes up
-  deduction: F64?,     // what to take off the sum of the legs' outside lengths, up to a U
-
-  // The least and the greatest deduction among the fitting metals, if they can all make the bend.
-  deduction_range: (F64, F64)? = none,
-}
 
 pub type Outcome = refused | allowed(Table)
 
@@ -48,57 +34,6 @@ pub data Plan {
 
 pub fn Plan.has_bends(self) -> Bool {
   @formers.any(former => former.outcome is :allowed(found) and not found.bends.is_empty())
-}
-
-// The middle of the sheet keeps its length, so that's where the flat length is measured.
-fn finished_bend(
-  thickness: F64,
-  middle_radius: F64,
-  wanted: WholeAngle,
-  angles: overbend.Summary,
-) -> Bend {
-  flat_length = middle_radius * F64(wanted).to_radians()
-
-  // Up to 90 degrees, a leg is measured to the corner where the outer faces would meet. After that,
-  // it's measured to the outside of the curve.
-  setback = (middle_radius + thickness / 2.0) * (F64(min(wanted, 90)) / 2.0).to_radians().tan()
-
-  Bend {
-    wanted,
-    bend_to: angles.middle,
-    low: angles.low,
-    high: angles.high,
-    inside_radius: middle_radius - thickness / 2.0,
-    flat_length,
-    setback,
-    deduction: if wanted <= 180 { 2.0 * setback - flat_length } else { none },
-  }
-}
-
-// The radius of the sheet's middle, once a metal that loses this much of a bend has sprung back.
-fn released_radius(sheet: Batch, pipe: Length, lost: Int) -> F64 {
-  wrapped_radius = (F64(pipe) + F64(sheet.thickness)) / 2.0
-  wrapped_radius / (F64(whole - lost) / F64(whole))
-}
-
-// `sprung` sums up how much of a bend the fitting metals lose on this pipe.
-fn table_row(
-  sheet: Batch,
-  pipe: Length,
-  sprung: overbend.Summary,
-  wanted: WholeAngle,
-  angles: overbend.Summary,
-) -> Bend {
-  thickness = F64(sheet.thickness)
-  row = finished_bend(thickness, released_radius(sheet, pipe, sprung.middle), wanted, angles)
-  if angles.high == out_of_reach { return row }
-
-  // A deduction is linear in the radius, so the two extreme metals bound it. It grows with the
-  // radius up to 114 degrees, and shrinks with it after that.
-  tightest = finished_bend(thickness, released_radius(sheet, pipe, sprung.low), wanted, angles)
-  widest = finished_bend(thickness, released_radius(sheet, pipe, sprung.high), wanted, angles)
-  (some(one), some(other)) = (tightest.deduction, widest.deduction) else return row
-  Bend { ..row, deduction_range: (min(one, other), max(one, other)) }
 }
 
 // Most of the metals need more than a full turn.
@@ -131,20 +66,16 @@ spec fn is_on_target(found: Table, shares: [Kept]) -> Bool {
   }
 }
 
-// Sums up how much of a bend the metals lose. Lengths have to come from the same metal as the
-// angles. Of two in the middle, that's the one that springs back less.
-pub fn springback(shares: [Kept]) -> overbend.Summary {
-  overbend.summarize(shares.map(kept => whole - kept))
-}
-
 // `shares` has what each fitting metal keeps of a bend on this pipe.
 fn table_for(shares: [Kept], sheet: Batch, pipe: Length, wanted_angles: [WholeAngle]) -> Table {
   claim is_table_of(result, shares, wanted_angles)
   claim is_on_target(result, shares)
   claim has_long_shots_of(result, shares)
 
-  sprung = springback(shares)
-  var bends = List<Bend>(), too_springy = List<WholeAngle>(), long_shots = List<WholeAngle>()
+  sprung = geometry.springback(shares)
+  var bends = List<Bend>()
+  var too_springy = List<WholeAngle>()
+  var long_shots = List<WholeAngle>()
   for wanted in wanted_angles {
     angles = overbend.summarize(overbend.search_all(shares, wanted))
 
@@ -157,7 +88,7 @@ fn table_for(shares: [Kept], sheet: Batch, pipe: Length, wanted_angles: [WholeAn
       too_springy.push(wanted)
       if angles.low < out_of_reach { long_shots.push(wanted) }
     } else {
-      bends.push(table_row(sheet, pipe, sprung, wanted, angles))
+      bends.push(geometry.table_row(sheet, pipe, sprung, wanted, angles))
     }
   }
 

@@ -75,33 +75,6 @@ test "after two tests, a real sheet ends within 1.5 degrees on a pipe that wasn'
   }
 }
 
-test "lengths agree with a drawing" {
-  // The sheet is 2 thick, with an inside radius of 9 and an outside one of 11.
-  angles = overbend.Summary { low: 1, middle: 1, high: 1 }
-  corner = finished_bend(2.0, 10.0, 90, angles)
-  expect corner.inside_radius == 9.0 and corner.flat_length.is_near(5.0 * pi, 1e-9)
-
-  // Each has two flat parts of 39, and the outside length of its legs follows from that.
-  (wanted, leg) = each((60, 39.0 + 11.0 / F64(3).sqrt()), (90, 50.0), (135, 50.0), (180, 50.0))
-  blank = 78.0 + 20.0 * pi * F64(wanted) / 360.0
-  deduction = finished_bend(2.0, 10.0, wanted, angles).deduction else panic("it has two legs")
-  expect (2.0 * leg - deduction).is_near(blank, 1e-9)
-  expect finished_bend(2.0, 10.0, 181, angles).deduction is none
-}
-
-test "at every angle up to a U, the legs less the deduction make up the blank" {
-  for wanted in 1..=180 {
-    // The outer face runs level for 39, curves up at a radius of 11, and runs on for 39 more.
-    turn = F64(wanted).to_radians()
-    (across, up) = (11.0 * turn.sin(), 11.0 - 11.0 * turn.cos())
-    leg = 39.0 + if wanted <= 90 { across - up / turn.tan() } else { 11.0 }
-
-    bend = finished_bend(2.0, 10.0, wanted, overbend.Summary { low: 1, middle: 1, high: 1 })
-    deduction = bend.deduction else panic("it has two legs")
-    expect (2.0 * leg - deduction).is_near(78.0 + 10.0 * turn, 1e-9)
-  }
-}
-
 // The sheet in the curve is what lay on the pipe at "bend to", to within the angle's rounding.
 fn expect_lengths_match_angles(sheet: Batch, catalogue: [Family]) {
   plan = make(sheet, catalogue) catch _ { return }
@@ -144,14 +117,6 @@ test "so they are when just two metals fit, which need 327 and 333 degrees" {
   :allowed(found) = plan.formers[0].outcome else panic("the pipe is large enough")
   expect plan.fitting == 2 and found.bends[0].low == 327 and found.bends[0].high == 333
   expect_lengths_match_angles(sheet, pair)
-}
-
-test "a deduction has a range until some metal needs more than a full turn" {
-  sheet = batch.parse("thickness 1\nstretch 5%\npipes 20\ntest 20 90 85")
-  (most_lost, high) = each((49_152, 360), (49_200, 361), (whole, 361))
-  sprung = overbend.Summary { low: 16_384, middle: 32_768, high: most_lost }
-  row = table_row(sheet, 20, sprung, 90, overbend.Summary { low: 120, middle: 180, high })
-  expect (row.deduction_range is none) == (high == 361)
 }
 
 test "an angle is a long shot if one metal makes it in exactly a full turn" {

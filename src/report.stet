@@ -3,10 +3,11 @@ import unicode
 import ./agreement { Disagreement }
 import ./batch { Batch, Part, PartBend, TestBend, WantedCurve }
 import ./formers
+import ./geometry { Bend }
 import ./layout { BlockedBend, Layout, Pattern }
 import ./marks { Marks, ShortLeg }
 import ./overbend { out_of_reach }
-import ./plan { Bend, Plan, Table }
+import ./plan { Plan, Table }
 import ./sizing { Fallback, Sizing }
 import ./units { Degrees, Length, WholeAngle, short }
 

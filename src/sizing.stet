@@ -1,9 +1,10 @@
 // Finds the pipe that leaves a wanted radius, or why the curve can't be made.
 import ./batch { Batch, WantedCurve }
 import ./formers { overstretches }
+import ./geometry { Bend }
 import ./metals { Family, Kept, Metal, listed, whole }
 import ./overbend
-import ./plan { Bend }
+import ./plan
 import ./units { Length, Millimetres }
 
 // Pipes go up in steps of 0.1 mm, as far as 100 m.
@@ -32,7 +33,7 @@ fn leaves_at_least(fitting: [Family], thickness: Length, pipe: Length, radius: L
   claim result == is_enough(listed(fitting), thickness, pipe, radius)
 
   shares = metals.kept_shares(fitting, units.surface_stretch(thickness, pipe))
-  sprung = plan.springback(shares)
+  sprung = geometry.springback(shares)
   wrapped = pipe.units + thickness.units
   wanted = 2 * radius.units + thickness.units
   least_lost = whole - wrapped * whole / wanted
