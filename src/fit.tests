@@ -1,7 +1,7 @@
 import sim
 import ./plain
 import ./samples
-import ./units { Degrees, Millimetres, Reading }
+import ./units { Millimetres, Reading }
 
 fn expect_plain_fit(families: [Family], thickness: Length, tolerance: Tolerance, bend: TestBend) {
   chosen = select(families, explaining(families, thickness, tolerance, bend))

@@ -2,7 +2,7 @@
 import ./batch { Part, PartBend }
 import ./geometry { Bend }
 import ./marks { Blank, Curve, ShortLeg, Tenths, picometres }
-import ./plan { Former }
+import ./pipe_table { Former }
 import ./units { Length, WholeAngle, half_turn }
 
 pub type Obstacle = refused_pipe | too_springy

@@ -2,6 +2,7 @@ import ./batch { Batch }
 import ./formers
 import ./metals
 import ./plain { Arc, Metal }
+import ./plan
 import ./report
 import ./samples
 import ./units { short }

@@ -3,7 +3,6 @@ import server/scenarios {
   CommandResult, main_host, read_file, read_file_bytes, run_command, start_command, write_file,
 }
 import sim
-import ./units
 
 const drum: [u8] = embed "../examples/drum.txt"
 const drum_table: [u8] = embed "../examples/drum.out"

@@ -5,22 +5,11 @@ import ./agreement { Disagreement, Opponents }
 import ./batch { Batch }
 import ./fit
 import ./formers { Advice, overstretches }
-import ./geometry { Bend }
 import ./layout { Layout }
-import ./metals { Family, Kept, listed, whole }
-import ./overbend { answers, out_of_reach }
+import ./metals { Family, listed }
+import ./pipe_table { Former, is_on_target, is_table_of }
 import ./sizing { Sizing }
-import ./units { Length, WholeAngle, full_turn }
-
-pub type Outcome = refused | allowed(Table)
-
-pub data Table {
-  bends: List<Bend>,
-  too_springy: List<WholeAngle>,  // most of the metals would take more than a full turn
-  long_shots: List<WholeAngle>,   // those of `too_springy` that some metal can make
-}
-
-pub data Former { pipe: Length, outcome: Outcome }
+import ./units
 
 // `advice` is for the pipes that are refused. `layouts` has one for each of the batch's parts, and
 // `sizings` one for each of its curves.
@@ -34,78 +23,6 @@ pub data Plan {
 
 pub fn Plan.has_bends(self) -> Bool {
   @formers.any(former => former.outcome is :allowed(found) and not found.bends.is_empty())
-}
-
-// Most of the metals need more than a full turn.
-pub spec fn is_too_springy(shares: [Kept], wanted: WholeAngle) -> Bool {
-  2 * answers(shares, wanted).count(angle => angle > full_turn) > shares.size
-}
-
-// Each angle is either too springy or has a row, in order. A row's "bend to" is the middle one of
-// the metals' answers, and its range runs from the lowest to the highest.
-spec fn is_table_of(found: Table, shares: [Kept], angles: [WholeAngle]) -> Bool {
-  found.too_springy == angles.filter(wanted => is_too_springy(shares, wanted))
-    and found.bends.map(bend => bend.wanted)
-      == angles.filter(wanted => not is_too_springy(shares, wanted))
-    and every bend in found.bends {
-      overbend.is_summary(bend.low, bend.bend_to, bend.high, answers(shares, bend.wanted))
-    }
-}
-
-// An angle is a long shot exactly when it's too springy for most of the metals, but not for all.
-spec fn has_long_shots_of(found: Table, shares: [Kept]) -> Bool {
-  found.long_shots == found.too_springy.filter(wanted => any angle in answers(shares, wanted) {
-    angle <= full_turn
-  })
-}
-
-// Bent to any row's angle, some one of the metals ends within half a degree of what was wanted.
-spec fn is_on_target(found: Table, shares: [Kept]) -> Bool {
-  every bend in found.bends {
-    any kept in shares { 2 * overbend.miss(kept, bend.bend_to, bend.wanted) <= whole }
-  }
-}
-
-// `shares` has what each fitting metal keeps of a bend on this pipe.
-fn table_for(shares: [Kept], sheet: Batch, pipe: Length, wanted_angles: [WholeAngle]) -> Table {
-  claim is_table_of(result, shares, wanted_angles)
-  claim is_on_target(result, shares)
-  claim has_long_shots_of(result, shares)
-
-  sprung = geometry.springback(shares)
-  var bends = List<Bend>()
-  var too_springy = List<WholeAngle>()
-  var long_shots = List<WholeAngle>()
-  for wanted in wanted_angles {
-    angles = overbend.summarize(overbend.search_all(shares, wanted))
-
-    // The code looks at the middle answer, where the claim counts the metals.
-    proof overbend.middle_sides_with_most(angles, answers(shares, wanted), full_turn)
-
-    // So the two leave out the same angles.
-    prove (angles.middle == out_of_reach) == is_too_springy(shares, wanted)
-    if angles.middle == out_of_reach {
-      too_springy.push(wanted)
-      if angles.low < out_of_reach { long_shots.push(wanted) }
-    } else {
-      bends.push(geometry.table_row(sheet, pipe, sprung, wanted, angles))
-    }
-  }
-
-  Table { bends, too_springy, long_shots }
-}
-
-pub fn outcome(fitting: [Family], sheet: Batch, pipe: Length, angles: [WholeAngle]) -> Outcome {
-  claim (result is :refused) == overstretches(sheet.thickness, sheet.limit, pipe.units)
-  claim if result is :allowed(found) {
-    shares = metals.kept_shares(fitting, units.surface_stretch(sheet.thickness, pipe))
-    is_table_of(found, shares, angles) and is_on_target(found, shares)
-  }
-
-  if not formers.is_allowed(sheet.thickness, sheet.limit, pipe) { return :refused }
-
-  shares = metals.kept_shares(fitting, units.surface_stretch(sheet.thickness, pipe))
-  :allowed(table_for(shares, sheet, pipe, angles))
 }
 
 spec fn explains_all(metal: metals.Metal, sheet: Batch) -> Bool {
@@ -210,7 +127,7 @@ pub fn make(sheet: Batch, catalogue: [Family]) -> Plan {
 
   fitting = fit_tests(sheet, catalogue)
   tables = sheet.pipes.map(pipe => {
-    Former { pipe, outcome: outcome(fitting, sheet, pipe, sheet.angles_on(pipe)) }
+    Former { pipe, outcome: pipe_table.outcome(fitting, sheet, pipe, sheet.angles_on(pipe)) }
   })
 
   Plan {

@@ -1,6 +1,7 @@
 import math { pi }
 import ./plain { Metal }
 import ./samples { measure, released }
+import ./units { WholeAngle }
 
 fn expect_plain_table(sheet: Batch, catalogue: [Family]) {
   candidates = plain.fitting(catalogue, sheet)
@@ -117,10 +118,4 @@ test "so they are when just two metals fit, which need 327 and 333 degrees" {
   :allowed(found) = plan.formers[0].outcome else panic("the pipe is large enough")
   expect plan.fitting == 2 and found.bends[0].low == 327 and found.bends[0].high == 333
   expect_lengths_match_angles(sheet, pair)
-}
-
-test "an angle is a long shot if one metal makes it in exactly a full turn" {
-  sheet = batch.parse("thickness 1\nstretch 5%\npipes 20\ntest 20 90 85")
-  found = table_for([0, 0, 32_768], sheet, 20, [180, 181])
-  expect found.too_springy == [180, 181] and found.long_shots == [180]
 }

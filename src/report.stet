@@ -7,7 +7,8 @@ import ./geometry { Bend }
 import ./layout { BlockedBend, Layout, Pattern }
 import ./marks { Marks, ShortLeg }
 import ./overbend { out_of_reach }
-import ./plan { Plan, Table }
+import ./pipe_table { Table }
+import ./plan { Plan }
 import ./sizing { Fallback, Sizing }
 import ./units { Degrees, Length, WholeAngle, short }
 

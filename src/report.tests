@@ -2,7 +2,6 @@
 import ./metals
 import ./plain
 import ./samples
-import ./units { WholeAngle }
 
 fn spanning(low: Int, bend_to: WholeAngle, high: Int) -> Bend {
   Bend {

@@ -4,7 +4,7 @@ import ./formers { overstretches }
 import ./geometry { Bend }
 import ./metals { Family, Kept, Metal, listed, whole }
 import ./overbend
-import ./plan
+import ./pipe_table { is_too_springy }
 import ./units { Length, Millimetres }
 
 // Pipes go up in steps of 0.1 mm, as far as 100 m.
@@ -106,7 +106,7 @@ spec fn is_fallback_of(
   match found {
     :usable(pipe, _) | :too_springy(pipe) => is_just_within_limit(sheet, pipe)
       and (found is :too_springy(_))
-        == plan.is_too_springy(shares_on(candidates, sheet.thickness, pipe), curve.angle)
+        == is_too_springy(shares_on(candidates, sheet.thickness, pipe), curve.angle)
     :no_pipe => overstretches(sheet.thickness, sheet.limit, 100_000_000)
   }
 }
@@ -116,7 +116,7 @@ fn fallback(curve: WantedCurve, sheet: Batch, fitting: [Family]) -> Fallback {
   claim is_fallback_of(result, curve, sheet, listed(fitting))
 
   pipe = Length.of(formers.least_diameter(sheet.thickness, sheet.limit)) else return :no_pipe
-  :allowed(found) = plan.outcome(fitting, sheet, pipe, [curve.angle])
+  :allowed(found) = pipe_table.outcome(fitting, sheet, pipe, [curve.angle])
     else panic("the least diameter is within the limit")
   row = found.bends.first() else return :too_springy(pipe)
   :usable(pipe, row)
@@ -149,7 +149,7 @@ pub spec fn is_sizing_of(
       and is_fallback_of(instead, curve, sheet, candidates)
     :too_springy => any pipe: Length {
       is_just_enough(candidates, sheet.thickness, pipe, curve.radius)
-        and plan.is_too_springy(shares_on(candidates, sheet.thickness, pipe), curve.angle)
+        and is_too_springy(shares_on(candidates, sheet.thickness, pipe), curve.angle)
     }
     :no_pipe => not is_enough(candidates, sheet.thickness, 100_000, curve.radius)
   }
@@ -159,7 +159,7 @@ pub fn make(curve: WantedCurve, sheet: Batch, fitting: [Family]) -> Sizing {
   claim is_sizing_of(result, curve, sheet, listed(fitting))
 
   pipe = smallest_pipe(fitting, sheet.thickness, curve.radius) else return :no_pipe
-  :allowed(found) = plan.outcome(fitting, sheet, pipe, [curve.angle])
+  :allowed(found) = pipe_table.outcome(fitting, sheet, pipe, [curve.angle])
     else return :refused_pipe(pipe, fallback(curve, sheet, fitting))
   row = found.bends.first() else return :too_springy
   :sized(pipe, row)

@@ -1,6 +1,7 @@
 import sim
 import ./gauges
 import ./plain
+import ./plan
 import ./report
 import ./samples
 import ./units { short }
@@ -115,7 +116,8 @@ test "any curves add their own lines, and change nothing else" (a: WantedCurve, 
 
 // None means that the sheet springs back too far to have a row.
 fn radius_in_table(fitting: [Family], sheet: Batch, pipe: Length) -> F64? {
-  :allowed(found) = plan.outcome(fitting, sheet, pipe, [1]) else panic("there's no stretch limit")
+  :allowed(found) =
+    pipe_table.outcome(fitting, sheet, pipe, [1]) else panic("there's no stretch limit")
   found.bends.first()?.inside_radius
 }
 
