@@ -1,7 +1,8 @@
-// Finds the metals that explain a test bend. A set of metals holds their positions in the
+// Finds the metals that explain a batch's test bends. A set of metals holds their positions in the
 // catalogue.
 import bitset { BitSet }
-import ./batch { TestBend }
+import ./agreement { Disagreement, Opponents }
+import ./batch { Batch, TestBend }
 import ./metals { Family, Kept, Metal, listed, whole }
 import ./units { Degrees, Length, Tolerance }
 
@@ -96,7 +97,7 @@ simd fn within(shares: [Kept], least: i32, most: i32) -> BitSet {
 }
 
 // Repeats the test bend on every metal, and returns those that end up where the real sheet did.
-pub fn explaining(
+fn explaining(
   families: [Family],
   thickness: Length,
   tolerance: Tolerance,
@@ -112,19 +113,19 @@ pub fn explaining(
 }
 
 // The metals whose positions are in the set, in order.
-pub spec fn picked(all: [Metal], chosen: BitSet) -> [Metal] {
+spec fn picked(all: [Metal], chosen: BitSet) -> [Metal] {
   last = all.last() else return []
   before = all[..all.size - 1]
   picked(before, chosen) + if is_chosen(chosen, before.size) { [last] } else { [] }
 }
 
 // This is `has` for a proof's positions, which needn't fit in 64 bits.
-pub spec fn is_chosen(chosen: BitSet, position: Int) -> Bool {
+spec fn is_chosen(chosen: BitSet, position: Int) -> Bool {
   any at: Int { at == position and chosen.has(at) }
 }
 
 // Packs the chosen metals together, so that no lane is spent on the others.
-pub fn select(families: [Family], chosen: BitSet) -> List<Family> {
+fn select(families: [Family], chosen: BitSet) -> List<Family> {
   claim identical(listed(result), picked(listed(families), chosen))
 
   var selected = List<Family>(), first: Size = 0
@@ -150,4 +151,61 @@ pub fn select(families: [Family], chosen: BitSet) -> List<Family> {
   }
 
   selected
+}
+
+pub spec fn explains_all(metal: Metal, sheet: Batch) -> Bool {
+  every bend in sheet.tests { explains(metal, sheet.thickness, sheet.tolerance, bend) }
+}
+
+// The catalogue's metals that explain every test.
+pub spec fn fitting_metals(sheet: Batch, catalogue: [Family]) -> [Metal] {
+  listed(catalogue).filter(metal => explains_all(metal, sheet))
+}
+
+proof fn picking_is_filtering(all: [Metal], chosen: BitSet, sheet: Batch) {
+  require every at, metal in all { is_chosen(chosen, at) == explains_all(metal, sheet) }
+  claim identical(picked(all, chosen), all.filter(metal => explains_all(metal, sheet)))
+
+  if not all.is_empty() { picking_is_filtering(all[..all.size - 1], chosen, sheet) }
+}
+
+spec fn rules_out(sheet: Batch, position: Size, metal: Metal) -> Bool {
+  sheet.tests.get(position) is some(bend)
+    and not explains(metal, sheet.thickness, sheet.tolerance, bend)
+}
+
+// Some test of this batch is named, and no metal explains both it and what it's said to contradict.
+pub spec fn is_borne_out(found: Disagreement, sheet: Batch, catalogue: [Family]) -> Bool {
+  not found.suspects.is_empty() and every suspect in found.suspects {
+    every metal in listed(catalogue) {
+      rules_out(sheet, suspect.position, metal) or match suspect.clash {
+        :impossible => false
+        :contradicts(Opponents { singly, together }) => {
+          (every other in singly { rules_out(sheet, other, metal) })
+            and if together.is_empty() {
+              not singly.is_empty()
+            } else {
+              any other in together { rules_out(sheet, other, metal) }
+            }
+        }
+      }
+    }
+  }
+}
+
+// Returns the metals that explain every test, or fails with a Disagreement if there are none.
+pub fn fit_tests(sheet: Batch, catalogue: [Family]) -> List<Family> {
+  claim succeeds == any metal in listed(catalogue) { explains_all(metal, sheet) }
+  claim if fails Disagreement(found) { is_borne_out(found, sheet, catalogue) }
+  claim if succeeds { identical(listed(result), fitting_metals(sheet, catalogue)) }
+
+  fits = sheet.tests.map(bend => explaining(catalogue, sheet.thickness, sheet.tolerance, bend))
+  prove every at: Int {
+    agreement.is_in_all(fits, at)
+      == (listed(catalogue).get(at) is some(metal) and explains_all(metal, sheet))
+  }
+
+  common = agreement.common_metals(fits)
+  proof picking_is_filtering(listed(catalogue), common, sheet)
+  select(catalogue, common)
 }

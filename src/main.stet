@@ -4,6 +4,7 @@ import io
 import markup
 import system
 import ./batch
+import ./fit
 import ./formers { overstretches }
 import ./gauges
 import ./layout
@@ -194,7 +195,7 @@ claim never uses report.marked_bend except [report.laid_out_section]
 claim before report.contradictions(sheet, found) {
   last batch.parse returned read_sheet
     and sheet == read_sheet
-    and (last metals.catalogue returned all and plan.is_borne_out(found, sheet, all))
+    and (last metals.catalogue returned all and fit.is_borne_out(found, sheet, all))
 }
 
 // Apart from the help, nothing is printed or saved but a report or the gauges, just as they were

@@ -1,9 +1,8 @@
-// Works out the workshop table: fits the tests, and then tries every angle on every pipe. The parts
-// are laid out from its rows, and each curve gets a row on a pipe of its own.
-import bitset { BitSet }
-import ./agreement { Disagreement, Opponents }
+// Works out all that a batch asks for: fits its tests, makes each pipe's table, lays out the parts
+// from those tables' rows, and finds a pipe for each curve.
+import ./agreement { Disagreement }
 import ./batch { Batch }
-import ./fit
+import ./fit { explains_all, fitting_metals, is_borne_out }
 import ./formers { Advice, overstretches }
 import ./layout { Layout }
 import ./metals { Family, listed }
@@ -23,62 +22,6 @@ pub data Plan {
 
 pub fn Plan.has_bends(self) -> Bool {
   @formers.any(former => former.outcome is :allowed(found) and not found.bends.is_empty())
-}
-
-spec fn explains_all(metal: metals.Metal, sheet: Batch) -> Bool {
-  every bend in sheet.tests { fit.explains(metal, sheet.thickness, sheet.tolerance, bend) }
-}
-
-// The catalogue's metals that explain every test.
-spec fn fitting_metals(sheet: Batch, catalogue: [Family]) -> [metals.Metal] {
-  listed(catalogue).filter(metal => explains_all(metal, sheet))
-}
-
-proof fn picking_is_filtering(all: [metals.Metal], chosen: BitSet, sheet: Batch) {
-  require every at, metal in all { fit.is_chosen(chosen, at) == explains_all(metal, sheet) }
-  claim identical(fit.picked(all, chosen), all.filter(metal => explains_all(metal, sheet)))
-
-  if not all.is_empty() { picking_is_filtering(all[..all.size - 1], chosen, sheet) }
-}
-
-spec fn rules_out(sheet: Batch, position: Size, metal: metals.Metal) -> Bool {
-  sheet.tests.get(position) is some(bend)
-    and not fit.explains(metal, sheet.thickness, sheet.tolerance, bend)
-}
-
-// Some test of this batch is named, and no metal explains both it and what it's said to contradict.
-pub spec fn is_borne_out(found: Disagreement, sheet: Batch, catalogue: [Family]) -> Bool {
-  not found.suspects.is_empty() and every suspect in found.suspects {
-    every metal in listed(catalogue) {
-      rules_out(sheet, suspect.position, metal) or match suspect.clash {
-        :impossible => false
-        :contradicts(Opponents { singly, together }) => {
-          (every other in singly { rules_out(sheet, other, metal) })
-            and if together.is_empty() {
-              not singly.is_empty()
-            } else {
-              any other in together { rules_out(sheet, other, metal) }
-            }
-        }
-      }
-    }
-  }
-}
-
-fn fit_tests(sheet: Batch, catalogue: [Family]) -> List<Family> {
-  claim succeeds == any metal in listed(catalogue) { explains_all(metal, sheet) }
-  claim if fails Disagreement(found) { is_borne_out(found, sheet, catalogue) }
-  claim if succeeds { identical(listed(result), fitting_metals(sheet, catalogue)) }
-
-  fits = sheet.tests.map(bend => fit.explaining(catalogue, sheet.thickness, sheet.tolerance, bend))
-  prove every at: Int {
-    agreement.is_in_all(fits, at)
-      == (listed(catalogue).get(at) is some(metal) and explains_all(metal, sheet))
-  }
-
-  common = agreement.common_metals(fits)
-  proof picking_is_filtering(listed(catalogue), common, sheet)
-  fit.select(catalogue, common)
 }
 
 // Fails with a Disagreement if no metal in the catalogue explains all the tests.
@@ -125,7 +68,7 @@ pub fn make(sheet: Batch, catalogue: [Family]) -> Plan {
     }
   }
 
-  fitting = fit_tests(sheet, catalogue)
+  fitting = fit.fit_tests(sheet, catalogue)
   tables = sheet.pipes.map(pipe => {
     Former { pipe, outcome: pipe_table.outcome(fitting, sheet, pipe, sheet.angles_on(pipe)) }
   })
