@@ -2,7 +2,7 @@
 // of the pipe, the leg that's held still, and a line for where the other leg has to be bent to.
 import markup
 import ./batch { Batch }
-import ./geometry { Bend }
+import ./geometry { Row }
 import ./plan { Plan }
 import ./units { Length, full_turn, short }
 
@@ -13,33 +13,33 @@ const largest_drawn_pipe: Length = 115
 // Lines that are closer than this many degrees would have their labels overlap.
 const least_gap = 5
 
-fn is_crowded(page: [Bend], bend: Bend) -> Bool {
+fn is_crowded(page: [Row], row: Row) -> Bool {
   page.any(other => {
-    gap = (other.bend_to - bend.bend_to).abs()
+    gap = (other.bend_to - row.bend_to).abs()
     min(gap, full_turn - gap) < least_gap
   })
 }
 
-spec fn count_of(bends: [Bend], wanted: Int, bend_to: Int) -> Int {
-  bends.count(bend => bend.wanted == wanted and bend.bend_to == bend_to)
+spec fn count_of(rows: [Row], wanted: Int, bend_to: Int) -> Int {
+  rows.count(row => row.wanted == wanted and row.bend_to == bend_to)
 }
 
-// Puts each bend on the first page that has room for it.
-fn paginate(bends: [Bend]) -> List<List<Bend>> {
+// Puts each row on the first page that has room for it.
+fn paginate(rows: [Row]) -> List<List<Row>> {
   claim every wanted: Int, bend_to: Int {
-    result.sum(page => count_of(page, wanted, bend_to)) == count_of(bends, wanted, bend_to)
+    result.sum(page => count_of(page, wanted, bend_to)) == count_of(rows, wanted, bend_to)
   }
 
-  var pages = List<List<Bend>>()
-  for done, bend in bends {
+  var pages = List<List<Row>>()
+  for done, row in rows {
     invariant every wanted: Int, bend_to: Int {
-      pages.sum(page => count_of(page, wanted, bend_to)) == count_of(bends[..done], wanted, bend_to)
+      pages.sum(page => count_of(page, wanted, bend_to)) == count_of(rows[..done], wanted, bend_to)
     }
 
-    if pages.find_where(page => not is_crowded(page, bend)) is some(at) {
-      pages[at].push(bend)
+    if pages.find_where(page => not is_crowded(page, row)) is some(at) {
+      pages[at].push(row)
     } else {
-      pages.push([bend])
+      pages.push([row])
     }
   }
 
@@ -65,19 +65,19 @@ fn line(class: Str, from: Point, to: Point) -> Html {
   "<line class='{class}' x1='{mm(from.x)}' y1='{mm(from.y)}' x2='{mm(to.x)}' y2='{mm(to.y)}'/>\n"
 }
 
-fn bent_leg(radius: F64, length: F64, bend: Bend) -> Html {
+fn bent_leg(radius: F64, length: F64, row: Row) -> Html {
   // A label that points left is turned over, so that it isn't upside down.
-  (turn, anchor) = if 90 < bend.bend_to < 270 {
-    (180 - bend.bend_to, "end")
+  (turn, anchor) = if 90 < row.bend_to < 270 {
+    (180 - row.bend_to, "end")
   } else {
-    (-bend.bend_to, "start")
+    (-row.bend_to, "start")
   }
 
-  at = on_leg(radius, bend.bend_to, length + 1.5)
-  leg = line("bent", on_leg(radius, bend.bend_to, 0.0), on_leg(radius, bend.bend_to, length))
+  at = on_leg(radius, row.bend_to, length + 1.5)
+  leg = line("bent", on_leg(radius, row.bend_to, 0.0), on_leg(radius, row.bend_to, length))
   """
     {leg}<text transform='translate({mm(at.x)} {mm(at.y)}) rotate({turn})' y='1.1'
-      text-anchor='{anchor}'><tspan font-weight='bold'>{bend.wanted}°</tspan> ({bend.bend_to}°)</text>
+      text-anchor='{anchor}'><tspan font-weight='bold'>{row.wanted}°</tspan> ({row.bend_to}°)</text>
 
     """
 }
@@ -85,12 +85,12 @@ fn bent_leg(radius: F64, length: F64, bend: Bend) -> Html {
 const with_pipe = "Centre the circle on the pipe's end, with the fixed leg along the grey line."
 const without_pipe = "This pipe is too large to draw, so set a sliding bevel from the grey line."
 
-fn gauge(thickness: Length, pipe: Length, bends: [Bend]) -> Html {
+fn gauge(thickness: Length, pipe: Length, rows: [Row]) -> Html {
   is_drawn = pipe <= largest_drawn_pipe
   radius = if is_drawn { F64(pipe) / 2.0 } else { 0.0 }
   length = (dial_radius * dial_radius - radius * radius).sqrt()
   fixed = line("fixed", on_leg(radius, 0, -length), on_leg(radius, 0, 0.0))
-  legs = bends.map(bend => bent_leg(radius, length, bend))
+  legs = rows.map(row => bent_leg(radius, length, row))
 
   """
     <section>
@@ -116,18 +116,18 @@ const style: Html = embed "gauge_style.html"
 
 pub fn document(sheet: Batch, worked: Plan) -> Html {
   // A gauge has only angles from its own pipe's table.
-  claim before gauge(_, pipe, bends) {
+  claim before gauge(_, pipe, rows) {
     any former in worked.formers {
       former.pipe == pipe
         and former.outcome is :allowed(found)
-        and every bend in bends { count_of(found.bends, bend.wanted, bend.bend_to) > 0 }
+        and every row in rows { count_of(found.rows, row.wanted, row.bend_to) > 0 }
     }
   }
 
   var pages = List<Html>()
   for former in worked.formers {
     :allowed(found) = former.outcome else continue
-    for bends in paginate(found.bends) { pages.push(gauge(sheet.thickness, former.pipe, bends)) }
+    for rows in paginate(found.rows) { pages.push(gauge(sheet.thickness, former.pipe, rows)) }
   }
 
   "{opening}{style}{pages}"

@@ -3,8 +3,8 @@ import ./report
 import ./samples
 import ./units { WholeAngle }
 
-fn bent(wanted: WholeAngle, bend_to: WholeAngle) -> Bend {
-  Bend {
+fn bent(wanted: WholeAngle, bend_to: WholeAngle) -> Row {
+  Row {
     wanted,
     bend_to,
     low: bend_to,
@@ -123,13 +123,13 @@ test "a drawn line leaves the pipe at the table's angle, and stays on the dial" 
   expect leg.contains(">1°</tspan> ({bend_to}°)")
 }
 
-test "every bend is on one page, clear of its neighbours" (angles: [WholeAngle; 30]) {
-  bends = List.filled_by(angles.size, i => bent(i + 1, angles[i]))
-  pages = paginate(bends)
-  expect pages.flat_map(page => page).sorted_by(bend => bend.wanted) == bends
+test "every row is on one page, clear of its neighbours" (angles: [WholeAngle; 30]) {
+  rows = List.filled_by(angles.size, i => bent(i + 1, angles[i]))
+  pages = paginate(rows)
+  expect pages.flat_map(page => page).sorted_by(row => row.wanted) == rows
 
   for page in pages {
-    turns = page.flat_map(bend => [Int(bend.bend_to), bend.bend_to + 360]).sorted()
+    turns = page.flat_map(row => [Int(row.bend_to), row.bend_to + 360]).sorted()
     for i in 1..turns.size { expect turns[i] - turns[i - 1] >= 5 }
   }
 }

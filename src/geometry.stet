@@ -4,8 +4,8 @@ import ./metals { Kept, whole }
 import ./overbend { Summary, out_of_reach }
 import ./units { Length, WholeAngle }
 
-// Lengths are in millimetres.
-pub data Bend {
+// How to make one wanted angle on one pipe. Lengths are in millimetres.
+pub data Row {
   wanted: WholeAngle,
   bend_to: WholeAngle,  // the middle one of the fitting metals' answers
   low: Int,
@@ -20,14 +20,14 @@ pub data Bend {
 }
 
 // The middle of the sheet keeps its length, so that's where the flat length is measured.
-fn finished_bend(thickness: F64, middle_radius: F64, wanted: WholeAngle, angles: Summary) -> Bend {
+fn row_with_radius(thickness: F64, middle_radius: F64, wanted: WholeAngle, angles: Summary) -> Row {
   flat_length = middle_radius * F64(wanted).to_radians()
 
   // Up to 90 degrees, a leg is measured to the corner where the outer faces would meet. After that,
   // it's measured to the outside of the curve.
   setback = (middle_radius + thickness / 2.0) * (F64(min(wanted, 90)) / 2.0).to_radians().tan()
 
-  Bend {
+  Row {
     wanted,
     bend_to: angles.middle,
     low: angles.low,
@@ -52,17 +52,17 @@ pub fn table_row(
   sprung: Summary,
   wanted: WholeAngle,
   angles: Summary,
-) -> Bend {
+) -> Row {
   thickness = F64(sheet.thickness)
-  row = finished_bend(thickness, released_radius(sheet, pipe, sprung.middle), wanted, angles)
+  row = row_with_radius(thickness, released_radius(sheet, pipe, sprung.middle), wanted, angles)
   if angles.high == out_of_reach { return row }
 
   // A deduction is linear in the radius, so the two extreme metals bound it. It grows with the
   // radius up to 114 degrees, and shrinks with it after that.
-  tightest = finished_bend(thickness, released_radius(sheet, pipe, sprung.low), wanted, angles)
-  widest = finished_bend(thickness, released_radius(sheet, pipe, sprung.high), wanted, angles)
+  tightest = row_with_radius(thickness, released_radius(sheet, pipe, sprung.low), wanted, angles)
+  widest = row_with_radius(thickness, released_radius(sheet, pipe, sprung.high), wanted, angles)
   (some(one), some(other)) = (tightest.deduction, widest.deduction) else return row
-  Bend { ..row, deduction_range: (min(one, other), max(one, other)) }
+  Row { ..row, deduction_range: (min(one, other), max(one, other)) }
 }
 
 // Sums up how much of a bend the metals lose. Lengths have to come from the same metal as the

@@ -3,15 +3,15 @@ import math { pi }
 test "lengths agree with a drawing" {
   // The sheet is 2 thick, with an inside radius of 9 and an outside one of 11.
   angles = Summary { low: 1, middle: 1, high: 1 }
-  corner = finished_bend(2.0, 10.0, 90, angles)
+  corner = row_with_radius(2.0, 10.0, 90, angles)
   expect corner.inside_radius == 9.0 and corner.flat_length.is_near(5.0 * pi, 1e-9)
 
   // Each has two flat parts of 39, and the outside length of its legs follows from that.
   (wanted, leg) = each((60, 39.0 + 11.0 / F64(3).sqrt()), (90, 50.0), (135, 50.0), (180, 50.0))
   blank = 78.0 + 20.0 * pi * F64(wanted) / 360.0
-  deduction = finished_bend(2.0, 10.0, wanted, angles).deduction else panic("it has two legs")
+  deduction = row_with_radius(2.0, 10.0, wanted, angles).deduction else panic("it has two legs")
   expect (2.0 * leg - deduction).is_near(blank, 1e-9)
-  expect finished_bend(2.0, 10.0, 181, angles).deduction is none
+  expect row_with_radius(2.0, 10.0, 181, angles).deduction is none
 }
 
 test "at every angle up to a U, the legs less the deduction make up the blank" {
@@ -21,8 +21,8 @@ test "at every angle up to a U, the legs less the deduction make up the blank" {
     (across, up) = (11.0 * turn.sin(), 11.0 - 11.0 * turn.cos())
     leg = 39.0 + if wanted <= 90 { across - up / turn.tan() } else { 11.0 }
 
-    bend = finished_bend(2.0, 10.0, wanted, Summary { low: 1, middle: 1, high: 1 })
-    deduction = bend.deduction else panic("it has two legs")
+    row = row_with_radius(2.0, 10.0, wanted, Summary { low: 1, middle: 1, high: 1 })
+    deduction = row.deduction else panic("it has two legs")
     expect (2.0 * leg - deduction).is_near(78.0 + 10.0 * turn, 1e-9)
   }
 }

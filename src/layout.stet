@@ -1,6 +1,6 @@
 // Lays out a part from the rows of its pipes' tables, or finds why it can't be made.
 import ./batch { Part, PartBend }
-import ./geometry { Bend }
+import ./geometry { Row }
 import ./marks { Blank, Curve, ShortLeg, Tenths, picometres }
 import ./pipe_table { Former }
 import ./units { Length, WholeAngle, half_turn }
@@ -9,7 +9,7 @@ pub type Obstacle = refused_pipe | too_springy
 pub data BlockedBend { position: Size, obstacle: Obstacle }
 
 pub data Pattern {
-  rows: List<Bend>,  // the table's row for each of the part's bends
+  rows: List<Row>,  // the table's row for each of the part's bends
   blank: Blank,
   could_be: (Tenths, Tenths)?,  // the blank's range, unless some metal can't make a bend
   legs_meet: List<Int?>,        // for each bend whose legs collide, how many whole millimetres out
@@ -18,30 +18,30 @@ pub data Pattern {
 pub type Layout = blocked(List<BlockedBend>) | too_short(List<ShortLeg>) | laid_out(Pattern)
 
 // The row is in the table of this bend's pipe, and is for this bend's angle.
-pub spec fn is_row_for(row: Bend, bend: PartBend, formers: [Former]) -> Bool {
+pub spec fn is_row_for(row: Row, bend: PartBend, formers: [Former]) -> Bool {
   row.wanted == bend.angle and any former in formers {
     former.pipe == bend.pipe
       and former.outcome is :allowed(found)
-      and any listed in found.bends { identical(listed, row) }
+      and any listed in found.rows { identical(listed, row) }
   }
 }
 
 // Fails with an Obstacle if the table has no row for this bend.
-fn row_for(bend: PartBend, formers: [Former]) -> Bend {
+fn row_for(bend: PartBend, formers: [Former]) -> Row {
   claim if succeeds { is_row_for(result, bend, formers) }
 
   former = formers.first_where(former => former.pipe == bend.pipe)
     else panic("a part uses only the batch's pipes")
   :allowed(found) = former.outcome else fail Obstacle.refused_pipe
-  found.bends.first_where(row => row.wanted == bend.angle) else fail Obstacle.too_springy
+  found.rows.first_where(row => row.wanted == bend.angle) else fail Obstacle.too_springy
 }
 
-fn curve_of(row: Bend) -> Curve {
+fn curve_of(row: Row) -> Curve {
   Curve { length: picometres(row.flat_length), setback: picometres(row.setback) }
 }
 
 // `length` is the blank's with the rows' own deductions, before it's rounded.
-fn blank_range(length: i128, rows: [Bend]) -> (Tenths, Tenths)? {
+fn blank_range(length: i128, rows: [Row]) -> (Tenths, Tenths)? {
   var shortest = length, longest = length
   for row in rows {
     deduction = row.deduction else panic("a part's bends go up to a U")
@@ -72,7 +72,7 @@ pub spec fn is_pattern_of(pattern: Pattern, part: Part, formers: [Former]) -> Bo
 pub fn make(part: Part, formers: [Former]) -> Layout {
   claim if result is :laid_out(pattern) { is_pattern_of(pattern, part, formers) }
 
-  var rows = List<Bend>(), blocked = List<BlockedBend>()
+  var rows = List<Row>(), blocked = List<BlockedBend>()
   for position, bend in part.bends {
     invariant if blocked.is_empty() {
       rows.size == position and every at, row in rows { is_row_for(row, part.bends[at], formers) }

@@ -95,7 +95,7 @@ fn no_table(options: Options, reason: Str) -> Stop {
 fn run(options: Options) {
   // Nobody who asked for gauges sees a row of the table while the file still has older ones.
   claim before print(_) {
-    if options.gauges is not none and last plan.make returned made and made.has_bends() {
+    if options.gauges is not none and last plan.make returned made and made.has_rows() {
       save_gauges returned _
     }
   }
@@ -117,12 +117,12 @@ fn run(options: Options) {
   }
 
   // The gauges come first, since a reader that goes away ends the run.
-  if worked.has_bends() and options.gauges is some(file) {
+  if worked.has_rows() and options.gauges is some(file) {
     save_gauges(file, gauges.document(sheet, worked))
   }
 
   print(report.workshop_table(sheet, worked))
-  if not worked.has_bends() { fail no_table(options, "none of the bends can be made") }
+  if not worked.has_rows() { fail no_table(options, "none of the bends can be made") }
 
   var refused = List<Str>()
   for at, part in sheet.parts {
@@ -155,7 +155,7 @@ claim before gauges.gauge(_, pipe, _) { is_within_limit(pipe) }
 claim before report.refused_section(_, pipe, _) { not is_within_limit(pipe) }
 
 // Rows and gauge lines are only made under a pipe's heading.
-claim never uses report.rows except [report.allowed_section]
+claim never uses report.printed_rows except [report.allowed_section]
 claim never uses gauges.line except [gauges.gauge]
 
 // The plan is for the batch that was read, and tries the whole catalogue.

@@ -1,7 +1,7 @@
 // Works out one pipe's table from the metals that fit the tests, or refuses the pipe.
 import ./batch { Batch }
 import ./formers { overstretches }
-import ./geometry { Bend }
+import ./geometry { Row }
 import ./metals { Family, Kept, whole }
 import ./overbend { answers, out_of_reach }
 import ./units { Length, WholeAngle, full_turn }
@@ -9,7 +9,7 @@ import ./units { Length, WholeAngle, full_turn }
 pub type Outcome = refused | allowed(Table)
 
 pub data Table {
-  bends: List<Bend>,
+  rows: List<Row>,
   too_springy: List<WholeAngle>,  // most of the metals would take more than a full turn
   long_shots: List<WholeAngle>,   // those of `too_springy` that some metal can make
 }
@@ -25,10 +25,10 @@ pub spec fn is_too_springy(shares: [Kept], wanted: WholeAngle) -> Bool {
 // the metals' answers, and its range runs from the lowest to the highest.
 pub spec fn is_table_of(found: Table, shares: [Kept], angles: [WholeAngle]) -> Bool {
   found.too_springy == angles.filter(wanted => is_too_springy(shares, wanted))
-    and found.bends.map(bend => bend.wanted)
+    and found.rows.map(row => row.wanted)
       == angles.filter(wanted => not is_too_springy(shares, wanted))
-    and every bend in found.bends {
-      overbend.is_summary(bend.low, bend.bend_to, bend.high, answers(shares, bend.wanted))
+    and every row in found.rows {
+      overbend.is_summary(row.low, row.bend_to, row.high, answers(shares, row.wanted))
     }
 }
 
@@ -41,8 +41,8 @@ spec fn has_long_shots_of(found: Table, shares: [Kept]) -> Bool {
 
 // Bent to any row's angle, some one of the metals ends within half a degree of what was wanted.
 pub spec fn is_on_target(found: Table, shares: [Kept]) -> Bool {
-  every bend in found.bends {
-    any kept in shares { 2 * overbend.miss(kept, bend.bend_to, bend.wanted) <= whole }
+  every row in found.rows {
+    any kept in shares { 2 * overbend.miss(kept, row.bend_to, row.wanted) <= whole }
   }
 }
 
@@ -53,7 +53,7 @@ fn table_for(shares: [Kept], sheet: Batch, pipe: Length, wanted_angles: [WholeAn
   claim has_long_shots_of(result, shares)
 
   sprung = geometry.springback(shares)
-  var bends = List<Bend>()
+  var rows = List<Row>()
   var too_springy = List<WholeAngle>()
   var long_shots = List<WholeAngle>()
   for wanted in wanted_angles {
@@ -68,11 +68,11 @@ fn table_for(shares: [Kept], sheet: Batch, pipe: Length, wanted_angles: [WholeAn
       too_springy.push(wanted)
       if angles.low < out_of_reach { long_shots.push(wanted) }
     } else {
-      bends.push(geometry.table_row(sheet, pipe, sprung, wanted, angles))
+      rows.push(geometry.table_row(sheet, pipe, sprung, wanted, angles))
     }
   }
 
-  Table { bends, too_springy, long_shots }
+  Table { rows: rows, too_springy, long_shots }
 }
 
 pub fn outcome(fitting: [Family], sheet: Batch, pipe: Length, angles: [WholeAngle]) -> Outcome {

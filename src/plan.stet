@@ -20,8 +20,8 @@ pub data Plan {
   sizings: List<Sizing>,
 }
 
-pub fn Plan.has_bends(self) -> Bool {
-  @formers.any(former => former.outcome is :allowed(found) and not found.bends.is_empty())
+pub fn Plan.has_rows(self) -> Bool {
+  @formers.any(former => former.outcome is :allowed(found) and not found.rows.is_empty())
 }
 
 // Fails with a Disagreement if no metal in the catalogue explains all the tests.

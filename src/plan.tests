@@ -13,15 +13,14 @@ fn expect_plain_table(sheet: Batch, catalogue: [Family]) {
   expect plan.fitting == candidates.size
   for former in plan.formers {
     :allowed(found) = former.outcome else continue
-    var bends = List<(Int, (Int, Int, Int))>(), too_springy = List<WholeAngle>()
+    var rows = List<(Int, (Int, Int, Int))>(), too_springy = List<WholeAngle>()
     for i, angles in plain.angles(candidates, sheet, former.pipe) {
       wanted = plain.wanted_angles(sheet, former.pipe)[i]
-      if angles.1 > 360 { too_springy.push(wanted) } else { bends.push((wanted, angles)) }
+      if angles.1 > 360 { too_springy.push(wanted) } else { rows.push((wanted, angles)) }
     }
 
     expect found.too_springy == too_springy
-    expect found.bends.map(bend => (Int(bend.wanted), (bend.low, Int(bend.bend_to), bend.high)))
-      == bends
+    expect found.rows.map(row => (Int(row.wanted), (row.low, Int(row.bend_to), row.high))) == rows
   }
 }
 
@@ -61,17 +60,17 @@ test "after two tests, a real sheet ends within 1.5 degrees on a pipe that wasn'
 
   for former in make(sheet, metals.catalogue()).formers {
     :allowed(found) = former.outcome else panic("the pipe is large enough")
-    expect found.bends.size == angles.size
-    for bend in found.bends {
-      ends_at = released(metal, 1, former.pipe, bend.bend_to)
-      expect (ends_at - F64(bend.wanted)).abs() <= 1.5
+    expect found.rows.size == angles.size
+    for row in found.rows {
+      ends_at = released(metal, 1, former.pipe, row.bend_to)
+      expect (ends_at - F64(row.wanted)).abs() <= 1.5
 
       share = plain.kept(metal, plain.stretch(1, former.pipe))
-      expect bend.low <= plain.overbend(share, bend.wanted) <= bend.high
+      expect row.low <= plain.overbend(share, row.wanted) <= row.high
 
       // The flat length is what was wrapped around the pipe, to within the angle's rounding.
       per_degree = pi * (F64(former.pipe) + 1.0) / 360.0
-      expect (bend.flat_length / per_degree - F64(bend.bend_to)).abs() <= 0.6
+      expect (row.flat_length / per_degree - F64(row.bend_to)).abs() <= 0.6
     }
   }
 }
@@ -82,11 +81,11 @@ fn expect_lengths_match_angles(sheet: Batch, catalogue: [Family]) {
   for former in plan.formers {
     :allowed(found) = former.outcome else continue
     per_degree = pi * (F64(former.pipe) + F64(sheet.thickness)) / 360.0
-    for bend in found.bends {
-      expect (bend.flat_length / per_degree - F64(bend.bend_to)).abs() <= 0.500_001
+    for row in found.rows {
+      expect (row.flat_length / per_degree - F64(row.bend_to)).abs() <= 0.500_001
 
-      middle_radius = bend.inside_radius + F64(sheet.thickness) / 2.0
-      expect (middle_radius * pi * F64(bend.wanted) / 180.0).is_near(bend.flat_length, 1e-6)
+      middle_radius = row.inside_radius + F64(sheet.thickness) / 2.0
+      expect (middle_radius * pi * F64(row.wanted) / 180.0).is_near(row.flat_length, 1e-6)
     }
   }
 }
@@ -116,6 +115,6 @@ test "so they are when just two metals fit, which need 327 and 333 degrees" {
 
   plan = make(sheet, pair)
   :allowed(found) = plan.formers[0].outcome else panic("the pipe is large enough")
-  expect plan.fitting == 2 and found.bends[0].low == 327 and found.bends[0].high == 333
+  expect plan.fitting == 2 and found.rows[0].low == 327 and found.rows[0].high == 333
   expect_lengths_match_angles(sheet, pair)
 }

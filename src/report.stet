@@ -3,7 +3,7 @@ import unicode
 import ./agreement { Disagreement }
 import ./batch { Batch, Part, PartBend, TestBend, WantedCurve }
 import ./formers
-import ./geometry { Bend }
+import ./geometry { Row }
 import ./layout { BlockedBend, Layout, Pattern }
 import ./marks { Marks, ShortLeg }
 import ./overbend { out_of_reach }
@@ -30,20 +30,22 @@ fn millimetres(length: F64) -> Text {
   if digits == "-0.0" { "0.0 mm" } else { "{digits} mm" }
 }
 
-fn range(bend: Bend) -> Text {
-  if bend.high == out_of_reach { return "{bend.low}° or more" }
-  if bend.low == bend.high { "{bend.low}°" } else { "{bend.low}-{bend.high}°" }
+fn range(row: Row) -> Text {
+  if row.high == out_of_reach { return "{row.low}° or more" }
+  if row.low == row.high { "{row.low}°" } else { "{row.low}-{row.high}°" }
 }
 
-fn rows(bends: [Bend]) -> List<Text> {
+fn printed_rows(rows: [Row]) -> List<Text> {
   var cells: List<List<Text>> = [["want", "bend to", "could be", "flat length", "deduct"]]
-  for bend in bends {
-    deduction = bend.deduction.map(millimetres) else "-"
-    flat_length = millimetres(bend.flat_length)
-    cells.push(["{bend.wanted}°", "{bend.bend_to}°", range(bend), flat_length, deduction])
+  for row in rows {
+    deduction = row.deduction.map(millimetres) else "-"
+    flat_length = millimetres(row.flat_length)
+    cells.push(["{row.wanted}°", "{row.bend_to}°", range(row), flat_length, deduction])
   }
 
-  unicode.format_table(cells, [:right, :right, :right, :right, :right]).lines().map(row => "{row}")
+  unicode.format_table(cells, [:right, :right, :right, :right, :right])
+    .lines()
+    .map(line => "{line}")
 }
 
 // No test on this pipe got even halfway to the angle.
@@ -52,18 +54,18 @@ fn is_untested(sheet: Batch, pipe: Length, wanted: WholeAngle) -> Bool {
 }
 
 // The row is untested, and some metal's answer is further from it than two readings could differ.
-fn needs_a_test(sheet: Batch, pipe: Length, bend: Bend) -> Bool {
-  doubt = max(bend.high - bend.bend_to, bend.bend_to - bend.low)
-  100 * doubt > 2 * sheet.tolerance.units and is_untested(sheet, pipe, bend.wanted)
+fn needs_a_test(sheet: Batch, pipe: Length, row: Row) -> Bool {
+  doubt = max(row.high - row.bend_to, row.bend_to - row.low)
+  100 * doubt > 2 * sheet.tolerance.units and is_untested(sheet, pipe, row.wanted)
 }
 
 fn allowed_section(sheet: Batch, pipe: Length, found: Table) -> Text {
   stretch = formers.stretch_percent(sheet.thickness, pipe)
   var text = "{short(pipe)} mm pipe: stretches the surface {short(stretch)}%"
 
-  if found.bends.first() is some(bend) {
-    text.add(", and leaves an inside radius of {millimetres(bend.inside_radius)}")
-    for row in rows(found.bends) { text.add("\n  {row}") }
+  if found.rows.first() is some(row) {
+    text.add(", and leaves an inside radius of {millimetres(row.inside_radius)}")
+    for line in printed_rows(found.rows) { text.add("\n  {line}") }
   }
 
   if not found.too_springy.is_empty() {
@@ -71,7 +73,7 @@ fn allowed_section(sheet: Batch, pipe: Length, found: Table) -> Text {
     text.add("\n  Likely too springy for {angles}, even with a full turn around this pipe.")
   }
 
-  if found.bends.any(bend => needs_a_test(sheet, pipe, bend))
+  if found.rows.any(row => needs_a_test(sheet, pipe, row))
       or found.long_shots.any(wanted => is_untested(sheet, pipe, wanted)) {
     text.add("\n  The tests leave some doubt. Test this pipe near the angle that you want.")
   }
@@ -84,7 +86,7 @@ fn suggestion(worked: Plan) -> Text {
     :find_pipe(least) => "None of your pipes is large enough. It takes {short(least)} mm or more."
     :use_pipe(pipe) => {
       is_useless = worked.formers.any(former => {
-        former.pipe == pipe and former.outcome is :allowed(found) and found.bends.is_empty()
+        former.pipe == pipe and former.outcome is :allowed(found) and found.rows.is_empty()
       })
 
       if is_useless {
@@ -102,7 +104,7 @@ fn refused_section(sheet: Batch, pipe: Length, suggested: Str) -> Text {
     + "\n  {suggested}"
 }
 
-fn sized_curve(pipe: Length, row: Bend) -> Text {
+fn sized_curve(pipe: Length, row: Row) -> Text {
   "{short(pipe)} mm pipe, bend to {row.bend_to}° (could be {range(row)}), "
     + "flat length {millimetres(row.flat_length)}"
 }
@@ -136,7 +138,7 @@ fn curve_line(sheet: Batch, curve: WantedCurve, found: Sizing) -> Text {
   "Curve of {curve.angle}° at {short(curve.radius)} mm radius: {answer}"
 }
 
-fn marked_bend(position: Size, bend: PartBend, row: Bend, marked: Marks) -> Text {
+fn marked_bend(position: Size, bend: PartBend, row: Row, marked: Marks) -> Text {
   way = if bend.is_reversed { ", the other way" } else { "" }
   "Bend {position + 1}: mark {marked.start} and {marked.end} mm, {short(bend.pipe)} mm pipe, "
     + "bend to {row.bend_to}° for {bend.angle}°{way}"
@@ -221,7 +223,7 @@ pub fn workshop_table(sheet: Batch, worked: Plan) -> Text {
     })
   }
 
-  if worked.has_bends() { sections.push(legend) }
+  if worked.has_rows() { sections.push(legend) }
 
   curves = List.filled_by(sheet.curves.size, at => {
     curve_line(sheet, sheet.curves[at], worked.sizings[at])

@@ -3,8 +3,8 @@ import ./metals
 import ./plain
 import ./samples
 
-fn spanning(low: Int, bend_to: WholeAngle, high: Int) -> Bend {
-  Bend {
+fn spanning(low: Int, bend_to: WholeAngle, high: Int) -> Row {
+  Row {
     wanted: 90,
     bend_to,
     low,
@@ -46,7 +46,7 @@ test "another test is asked for just past twice the tolerance, on either side" {
 test "a long shot asks for a test until one on its own pipe has ended at half the angle" {
   (made, is_asked) = each(("20 360 44.99", true), ("20 360 45", false), ("20.001 360 45", true))
   sheet = batch.parse("thickness 1\nstretch 5%\npipes 20\ntest {made}")
-  found = Table { bends: [], too_springy: [90, 180], long_shots: [90] }
+  found = Table { rows: [], too_springy: [90, 180], long_shots: [90] }
   expect allowed_section(sheet, 20, found).contains("some doubt") == is_asked
 }
 
@@ -61,13 +61,13 @@ fn is_printed_as(length: F64, cell: Str) -> Bool {
   cell.strip_suffix(" mm")?.to_float() is some(printed) and (printed - length).abs() <= 0.050_001
 }
 
-fn expect_row(row: Str, bend: Bend) {
-  cells = row.split_text("  ").map(cell => cell.trim()).filter(cell => not cell.is_empty())
+fn expect_row(line: Str, row: Row) {
+  cells = line.split_text("  ").map(cell => cell.trim()).filter(cell => not cell.is_empty())
   [wanted, bend_to, could_be, flat_length, deduction] = cells else panic("a row has five cells")
-  expect wanted == "{bend.wanted}°" and bend_to == "{bend.bend_to}°"
-  expect read_range(could_be) == (bend.low, bend.high)
-  expect is_printed_as(bend.flat_length, flat_length)
-  expect if bend.deduction is some(length) {
+  expect wanted == "{row.wanted}°" and bend_to == "{row.bend_to}°"
+  expect read_range(could_be) == (row.low, row.high)
+  expect is_printed_as(row.flat_length, flat_length)
+  expect if row.deduction is some(length) {
     is_printed_as(length, deduction)
   } else {
     deduction == "-"
@@ -76,11 +76,11 @@ fn expect_row(row: Str, bend: Bend) {
 
 fn expect_section(section: Str, found: Table) {
   printed = section.lines().filter(line => line.trim().get(0) is some(first) and first.is_digit())
-  expect printed.size == 1 + found.bends.size  // The heading starts with a number too.
-  for i, bend in found.bends { expect_row(printed[1 + i], bend) }
+  expect printed.size == 1 + found.rows.size  // The heading starts with a number too.
+  for i, row in found.rows { expect_row(printed[1 + i], row) }
 
-  if found.bends.first() is some(bend) {
-    expect is_printed_as(bend.inside_radius, printed[0].cut_text("inside radius of ").1 else "")
+  if found.rows.first() is some(row) {
+    expect is_printed_as(row.inside_radius, printed[0].cut_text("inside radius of ").1 else "")
   }
 
   missed = (section.cut_text("too springy for ").1 else "").cut_text(", even").0
@@ -93,7 +93,7 @@ test "each pipe's section reads back as what was worked out for it" (_seed: u16)
   sheet = samples.any_batch(catalogue)
   worked = plan.make(sheet, catalogue) catch _ { return }
   sections = workshop_table(sheet, worked).split_text("\n\n").list()
-  expect sections.size == 1 + sheet.pipes.size + Int(worked.has_bends())
+  expect sections.size == 1 + sheet.pipes.size + Int(worked.has_rows())
 
   for i, former in worked.formers {
     section = sections[1 + i]

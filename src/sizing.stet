@@ -1,7 +1,7 @@
 // Finds the pipe that leaves a wanted radius, or why the curve can't be made.
 import ./batch { Batch, WantedCurve }
 import ./formers { overstretches }
-import ./geometry { Bend }
+import ./geometry { Row }
 import ./metals { Family, Kept, Metal, listed, whole }
 import ./overbend
 import ./pipe_table { is_too_springy }
@@ -88,7 +88,7 @@ fn smallest_pipe(fitting: [Family], thickness: Length, radius: Length) -> Length
 }
 
 // The smallest pipe within the stretch limit, and what its table would say of a curve's angle.
-pub type Fallback = usable(Length, Bend) | too_springy(Length) | no_pipe
+pub type Fallback = usable(Length, Row) | too_springy(Length) | no_pipe
 
 // The pipe is whole tenths of a millimetre and is within the limit, and 0.1 mm less isn't.
 spec fn is_just_within_limit(sheet: Batch, pipe: Length) -> Bool {
@@ -118,12 +118,12 @@ fn fallback(curve: WantedCurve, sheet: Batch, fitting: [Family]) -> Fallback {
   pipe = Length.of(formers.least_diameter(sheet.thickness, sheet.limit)) else return :no_pipe
   :allowed(found) = pipe_table.outcome(fitting, sheet, pipe, [curve.angle])
     else panic("the least diameter is within the limit")
-  row = found.bends.first() else return :too_springy(pipe)
+  row = found.rows.first() else return :too_springy(pipe)
   :usable(pipe, row)
 }
 
 pub type Sizing =
-  | sized(Length, Bend)             // the pipe, and the row that its table would have
+  | sized(Length, Row)              // the pipe, and the row that its table would have
   | refused_pipe(Length, Fallback)  // the pipe is past the stretch limit
   | too_springy
   | no_pipe
@@ -161,6 +161,6 @@ pub fn make(curve: WantedCurve, sheet: Batch, fitting: [Family]) -> Sizing {
   pipe = smallest_pipe(fitting, sheet.thickness, curve.radius) else return :no_pipe
   :allowed(found) = pipe_table.outcome(fitting, sheet, pipe, [curve.angle])
     else return :refused_pipe(pipe, fallback(curve, sheet, fitting))
-  row = found.bends.first() else return :too_springy
+  row = found.rows.first() else return :too_springy
   :sized(pipe, row)
 }

@@ -118,7 +118,7 @@ test "any curves add their own lines, and change nothing else" (a: WantedCurve, 
 fn radius_in_table(fitting: [Family], sheet: Batch, pipe: Length) -> F64? {
   :allowed(found) =
     pipe_table.outcome(fitting, sheet, pipe, [1]) else panic("there's no stretch limit")
-  found.bends.first()?.inside_radius
+  found.rows.first()?.inside_radius
 }
 
 test "the table shows that a curve's pipe is enough, and that 0.1 mm less isn't" (
