@@ -1,5 +1,5 @@
 // Reads the file that describes a batch of sheet. README.md shows its format.
-import ./formers
+import ./stretch_limit
 import ./units {
   Degrees, Length, Millimetres, PartAngle, Percent, Reading, StretchLimit, Tolerance, WholeAngle,
   half_turn,
@@ -242,7 +242,7 @@ pub fn parse(text: Str) -> Batch {
     curves,
   }
 
-  usual_pipe = formers.usual_pipe(sheet.thickness, sheet.limit, sheet.pipes)
+  usual_pipe = stretch_limit.usual_pipe(sheet.thickness, sheet.limit, sheet.pipes)
   parts = sketches.map((name, sketch) => sketch.with_pipes(name, sheet.pipes, usual_pipe))
   Batch { ..sheet, parts }
 }

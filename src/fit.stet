@@ -3,7 +3,7 @@
 import bitset { BitSet }
 import ./agreement { Disagreement, Opponents }
 import ./batch { Batch, TestBend }
-import ./metals { Family, Kept, Metal, listed, whole }
+import ./metals { Family, Kept, Metal, members_of, whole }
 import ./units { Degrees, Length, Tolerance }
 
 const word_bits = 64
@@ -105,7 +105,8 @@ fn explaining(
 ) -> BitSet {
   claim every at: Int {
     result.has(at)
-      == (listed(families).get(at) is some(metal) and explains(metal, thickness, tolerance, bend))
+      == (members_of(families).get(at) is some(metal)
+        and explains(metal, thickness, tolerance, bend))
   }
 
   (least, most) = window(bend, tolerance)
@@ -126,18 +127,18 @@ spec fn is_chosen(chosen: BitSet, position: Int) -> Bool {
 
 // Packs the chosen metals together, so that no lane is spent on the others.
 fn select(families: [Family], chosen: BitSet) -> List<Family> {
-  claim identical(listed(result), picked(listed(families), chosen))
+  claim identical(members_of(result), picked(members_of(families), chosen))
 
   var selected = List<Family>(), first: Size = 0
   for done, family in families {
-    invariant first == listed(families[..done]).size
-    invariant identical(listed(selected), picked(listed(families[..done]), chosen))
+    invariant first == members_of(families[..done]).size
+    invariant identical(members_of(selected), picked(members_of(families[..done]), chosen))
 
     var strengths = List<F32>()
     for at, strength in family.strengths {
       invariant identical(
-        listed(selected) + Family { hardening: family.hardening, strengths }.members(),
-        picked(listed(families[..done]) + family.members()[..at], chosen),
+        members_of(selected) + Family { hardening: family.hardening, strengths }.members(),
+        picked(members_of(families[..done]) + family.members()[..at], chosen),
       )
 
       if chosen.has(first + at) { strengths.push(strength) }
@@ -159,7 +160,7 @@ pub spec fn explains_all(metal: Metal, sheet: Batch) -> Bool {
 
 // The catalogue's metals that explain every test.
 pub spec fn fitting_metals(sheet: Batch, catalogue: [Family]) -> [Metal] {
-  listed(catalogue).filter(metal => explains_all(metal, sheet))
+  members_of(catalogue).filter(metal => explains_all(metal, sheet))
 }
 
 proof fn picking_is_filtering(all: [Metal], chosen: BitSet, sheet: Batch) {
@@ -177,7 +178,7 @@ spec fn rules_out(sheet: Batch, position: Size, metal: Metal) -> Bool {
 // Some test of this batch is named, and no metal explains both it and what it's said to contradict.
 pub spec fn is_borne_out(found: Disagreement, sheet: Batch, catalogue: [Family]) -> Bool {
   not found.suspects.is_empty() and every suspect in found.suspects {
-    every metal in listed(catalogue) {
+    every metal in members_of(catalogue) {
       rules_out(sheet, suspect.position, metal) or match suspect.clash {
         :impossible => false
         :contradicts(Opponents { singly, together }) => {
@@ -195,17 +196,19 @@ pub spec fn is_borne_out(found: Disagreement, sheet: Batch, catalogue: [Family])
 
 // Returns the metals that explain every test, or fails with a Disagreement if there are none.
 pub fn fit_tests(sheet: Batch, catalogue: [Family]) -> List<Family> {
-  claim succeeds == any metal in listed(catalogue) { explains_all(metal, sheet) }
+  claim succeeds == any metal in members_of(catalogue) { explains_all(metal, sheet) }
   claim if fails Disagreement(found) { is_borne_out(found, sheet, catalogue) }
-  claim if succeeds { identical(listed(result), fitting_metals(sheet, catalogue)) }
+  claim if succeeds {
+    identical(members_of(result), fitting_metals(sheet, catalogue))
+  }
 
   fits = sheet.tests.map(bend => explaining(catalogue, sheet.thickness, sheet.tolerance, bend))
   prove every at: Int {
     agreement.is_in_all(fits, at)
-      == (listed(catalogue).get(at) is some(metal) and explains_all(metal, sheet))
+      == (members_of(catalogue).get(at) is some(metal) and explains_all(metal, sheet))
   }
 
   common = agreement.common_metals(fits)
-  proof picking_is_filtering(listed(catalogue), common, sheet)
+  proof picking_is_filtering(members_of(catalogue), common, sheet)
   select(catalogue, common)
 }

@@ -117,17 +117,17 @@ const style: Html = embed "gauge_style.html"
 pub fn document(sheet: Batch, worked: Plan) -> Html {
   // A gauge has only angles from its own pipe's table.
   claim before gauge(_, pipe, rows) {
-    any former in worked.formers {
-      former.pipe == pipe
-        and former.outcome is :allowed(found)
+    any table in worked.tables {
+      table.pipe == pipe
+        and table.outcome is :allowed(found)
         and every row in rows { count_of(found.rows, row.wanted, row.bend_to) > 0 }
     }
   }
 
   var pages = List<Html>()
-  for former in worked.formers {
-    :allowed(found) = former.outcome else continue
-    for rows in paginate(found.rows) { pages.push(gauge(sheet.thickness, former.pipe, rows)) }
+  for table in worked.tables {
+    :allowed(found) = table.outcome else continue
+    for rows in paginate(found.rows) { pages.push(gauge(sheet.thickness, table.pipe, rows)) }
   }
 
   "{opening}{style}{pages}"

@@ -1,10 +1,10 @@
 import ./batch { Batch }
-import ./formers
 import ./metals
-import ./plain { Arc, Metal }
+import ./plain { Metal }
 import ./plan
 import ./report
 import ./samples
+import ./stretch_limit
 import ./units { short }
 
 test meeting_distance {
@@ -19,7 +19,7 @@ test meeting_distance {
 }
 
 // What the plain solver makes of a bend. `deductions` has every metal's.
-data PlainBend { bend_to: Int, is_in_doubt: Bool, arc: Arc, deductions: List<F64> }
+data PlainBend { bend_to: Int, is_in_doubt: Bool, arc: plain.Arc, deductions: List<F64> }
 
 fn plain_bend(sheet: Batch, candidates: [Metal], bend: PartBend) -> PlainBend {
   stretch = plain.stretch(sheet.thickness, bend.pipe)
@@ -43,7 +43,7 @@ fn plain_reasons(sheet: Batch, part: Part, bends: [PlainBend], advice: Str) -> L
   var reasons = List<Text>()
   for at, bend in part.bends {
     pipe = "the {short(bend.pipe)} mm pipe"
-    stretch = formers.stretch_percent(sheet.thickness, bend.pipe)
+    stretch = stretch_limit.stretch_percent(sheet.thickness, bend.pipe)
     if stretch > sheet.limit {
       reasons.push("  Bend {at + 1}: {pipe} would stretch the surface {short(stretch)}%. {advice}")
     } else if bends[at].bend_to > 360 {
@@ -162,16 +162,16 @@ test "a leg of the least that's asked for will do, and 0.1 mm less won't" (_seed
   var part = copy sheet.parts[0]
   for edit leg in part.legs { leg = 0.001 }
 
-  :too_short(legs) = make(part, worked.formers) else return
+  :too_short(legs) = make(part, worked.tables) else return
   for leg in legs {
     part.legs[leg.position] = Length(units.Millimetres.units(100 * leg.least.units))
   }
 
-  expect make(part, worked.formers) is :laid_out(_)
+  expect make(part, worked.tables) is :laid_out(_)
 
   leg = legs.first_where(leg => leg.least > 0.1) else return
   part.legs[leg.position] -= 0.1
-  expect make(part, worked.formers) == :too_short([leg])
+  expect make(part, worked.tables) == :too_short([leg])
 }
 
 test "any numbers in range give a part an answer" (

@@ -5,12 +5,12 @@ import markup
 import system
 import ./batch
 import ./fit
-import ./formers { overstretches }
 import ./gauges
 import ./layout
 import ./metals
 import ./plan
 import ./report
+import ./stretch_limit { overstretches }
 import ./units { Length }
 
 // Learns a sheet's springiness from test bends, and prints how far to overbend it on each pipe.
@@ -155,7 +155,7 @@ claim before gauges.gauge(_, pipe, _) { is_within_limit(pipe) }
 claim before report.refused_section(_, pipe, _) { not is_within_limit(pipe) }
 
 // Rows and gauge lines are only made under a pipe's heading.
-claim never uses report.printed_rows except [report.allowed_section]
+claim never uses report.row_lines except [report.allowed_section]
 claim never uses gauges.line except [gauges.gauge]
 
 // The plan is for the batch that was read, and tries the whole catalogue.
@@ -180,13 +180,13 @@ claim before report.smallest_within_limit(pipe, _) { is_within_limit(pipe) }
 claim before report.laid_out_section(part, pattern) {
   last plan.make(sheet, _) returned made
     and sheet.parts.has(part)
-    and layout.is_pattern_of(pattern, part, made.formers)
+    and layout.is_pattern_of(pattern, part, made.tables)
 }
 
 // No bend is marked past the stretch limit, or with any row but its own table's.
 claim before report.marked_bend(_, bend, row, _) {
   is_within_limit(bend.pipe)
-    and (last plan.make returned made and layout.is_row_for(row, bend, made.formers))
+    and (last plan.make returned made and layout.is_row_for(row, bend, made.tables))
 }
 
 claim never uses report.marked_bend except [report.laid_out_section]

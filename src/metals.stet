@@ -19,10 +19,12 @@ pub spec fn Family.members(self) -> [Metal] {
 }
 
 // The families' metals, in order. The code keeps no such list, and knows a metal by its position.
-pub spec fn listed(families: [Family]) -> [Metal] { families.flat_map(family => family.members()) }
+pub spec fn members_of(families: [Family]) -> [Metal] {
+  families.flat_map(family => family.members())
+}
 
 pub fn count(families: [Family]) -> Size {
-  claim result == listed(families).size
+  claim result == members_of(families).size
 
   var total: Size = 0
   for family in families { total += family.strengths.size }
@@ -134,11 +136,11 @@ simd fn bend_family(strengths: [F32], sheet: [Layer], edit kept: List<Kept>) {
 // Returns what each metal keeps of a bend, in order. The sheet has one curvature all along the
 // pipe, so the share is the same at every angle.
 pub fn kept_shares(families: [Family], surface_stretch: F64) -> List<Kept> {
-  claim result == listed(families).map(metal => metal.share(surface_stretch))
+  claim result == members_of(families).map(metal => metal.share(surface_stretch))
 
   var kept = List<Kept>()
   for at, family in families {
-    invariant kept == listed(families[..at]).map(metal => metal.share(surface_stretch))
+    invariant kept == members_of(families[..at]).map(metal => metal.share(surface_stretch))
 
     bend_family(family.strengths, stack(family.hardening, surface_stretch), edit kept)
   }

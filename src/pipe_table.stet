@@ -1,9 +1,9 @@
 // Works out one pipe's table from the metals that fit the tests, or refuses the pipe.
 import ./batch { Batch }
-import ./formers { overstretches }
 import ./geometry { Row }
 import ./metals { Family, Kept, whole }
 import ./overbend { answers, out_of_reach }
+import ./stretch_limit { overstretches }
 import ./units { Length, WholeAngle, full_turn }
 
 pub type Outcome = refused | allowed(Table)
@@ -14,7 +14,8 @@ pub data Table {
   long_shots: List<WholeAngle>,   // those of `too_springy` that some metal can make
 }
 
-pub data Former { pipe: Length, outcome: Outcome }
+// One of the batch's pipes, and its table unless it's refused.
+pub data PipeTable { pipe: Length, outcome: Outcome }
 
 // Most of the metals need more than a full turn.
 pub spec fn is_too_springy(shares: [Kept], wanted: WholeAngle) -> Bool {
@@ -82,7 +83,7 @@ pub fn outcome(fitting: [Family], sheet: Batch, pipe: Length, angles: [WholeAngl
     is_table_of(found, shares, angles) and is_on_target(found, shares)
   }
 
-  if not formers.is_allowed(sheet.thickness, sheet.limit, pipe) { return :refused }
+  if not stretch_limit.is_allowed(sheet.thickness, sheet.limit, pipe) { return :refused }
 
   shares = metals.kept_shares(fitting, units.surface_stretch(sheet.thickness, pipe))
   :allowed(table_for(shares, sheet, pipe, angles))

@@ -3,59 +3,59 @@
 import ./agreement { Disagreement }
 import ./batch { Batch }
 import ./fit { explains_all, fitting_metals, is_borne_out }
-import ./formers { Advice, overstretches }
 import ./layout { Layout }
-import ./metals { Family, listed }
-import ./pipe_table { Former, is_on_target, is_table_of }
+import ./metals { Family, members_of }
+import ./pipe_table { PipeTable, is_on_target, is_table_of }
 import ./sizing { Sizing }
+import ./stretch_limit { Advice, overstretches }
 import ./units
 
 // `advice` is for the pipes that are refused. `layouts` has one for each of the batch's parts, and
 // `sizings` one for each of its curves.
 pub data Plan {
   fitting: Size,
-  formers: List<Former>,
+  tables: List<PipeTable>,
   advice: Advice,
   layouts: List<Layout>,
   sizings: List<Sizing>,
 }
 
 pub fn Plan.has_rows(self) -> Bool {
-  @formers.any(former => former.outcome is :allowed(found) and not found.rows.is_empty())
+  @tables.any(table => table.outcome is :allowed(found) and not found.rows.is_empty())
 }
 
 // Fails with a Disagreement if no metal in the catalogue explains all the tests.
 pub fn make(sheet: Batch, catalogue: [Family]) -> Plan {
-  claim succeeds == any metal in listed(catalogue) { explains_all(metal, sheet) }
+  claim succeeds == any metal in members_of(catalogue) { explains_all(metal, sheet) }
   claim if fails Disagreement(found) { is_borne_out(found, sheet, catalogue) }
   claim if succeeds { result.fitting == fitting_metals(sheet, catalogue).size }
-  claim if succeeds { result.formers.map(former => former.pipe) == sheet.pipes }
+  claim if succeeds { result.tables.map(table => table.pipe) == sheet.pipes }
   claim if succeeds {
-    every former in result.formers {
-      (former.outcome is :refused) == overstretches(sheet.thickness, sheet.limit, former.pipe.units)
+    every table in result.tables {
+      (table.outcome is :refused) == overstretches(sheet.thickness, sheet.limit, table.pipe.units)
     }
   }
 
   // Each table is made from all the metals that explain every test, and from no others.
   claim if succeeds {
-    every former in result.formers {
-      stretch = units.surface_stretch(sheet.thickness, former.pipe)
+    every table in result.tables {
+      stretch = units.surface_stretch(sheet.thickness, table.pipe)
       shares = fitting_metals(sheet, catalogue).map(metal => metal.share(stretch))
-      if former.outcome is :allowed(found) {
-        is_table_of(found, shares, sheet.angles_on(former.pipe)) and is_on_target(found, shares)
+      if table.outcome is :allowed(found) {
+        is_table_of(found, shares, sheet.angles_on(table.pipe)) and is_on_target(found, shares)
       }
     }
   }
 
   claim if succeeds {
-    result.advice == formers.advice(sheet.thickness, sheet.limit, sheet.pipes)
+    result.advice == stretch_limit.advice(sheet.thickness, sheet.limit, sheet.pipes)
   }
 
   claim if succeeds { result.layouts.size == sheet.parts.size }
   claim if succeeds {
     every at, part in sheet.parts {
       if result.layouts.get(at) is some(:laid_out(pattern)) {
-        layout.is_pattern_of(pattern, part, result.formers)
+        layout.is_pattern_of(pattern, part, result.tables)
       }
     }
   }
@@ -70,13 +70,13 @@ pub fn make(sheet: Batch, catalogue: [Family]) -> Plan {
 
   fitting = fit.fit_tests(sheet, catalogue)
   tables = sheet.pipes.map(pipe => {
-    Former { pipe, outcome: pipe_table.outcome(fitting, sheet, pipe, sheet.angles_on(pipe)) }
+    PipeTable { pipe, outcome: pipe_table.outcome(fitting, sheet, pipe, sheet.angles_on(pipe)) }
   })
 
   Plan {
     fitting: metals.count(fitting),
-    formers: tables,
-    advice: formers.advice(sheet.thickness, sheet.limit, sheet.pipes),
+    tables: tables,
+    advice: stretch_limit.advice(sheet.thickness, sheet.limit, sheet.pipes),
     layouts: sheet.parts.map(part => layout.make(part, tables)),
     sizings: sheet.curves.map(curve => sizing.make(curve, sheet, fitting)),
   }

@@ -11,11 +11,11 @@ fn expect_plain_table(sheet: Batch, catalogue: [Family]) {
   }
 
   expect plan.fitting == candidates.size
-  for former in plan.formers {
-    :allowed(found) = former.outcome else continue
+  for table in plan.tables {
+    :allowed(found) = table.outcome else continue
     var rows = List<(Int, (Int, Int, Int))>(), too_springy = List<WholeAngle>()
-    for i, angles in plain.angles(candidates, sheet, former.pipe) {
-      wanted = plain.wanted_angles(sheet, former.pipe)[i]
+    for i, angles in plain.angles(candidates, sheet, table.pipe) {
+      wanted = plain.wanted_angles(sheet, table.pipe)[i]
       if angles.1 > 360 { too_springy.push(wanted) } else { rows.push((wanted, angles)) }
     }
 
@@ -58,18 +58,18 @@ test "after two tests, a real sheet ends within 1.5 degrees on a pipe that wasn'
   angles: List<WholeAngle> = [10, 45, 90, 135, 180]
   sheet = Batch { thickness: 1, limit: 20, tolerance: 1, pipes: [20, 33.7], angles, tests }
 
-  for former in make(sheet, metals.catalogue()).formers {
-    :allowed(found) = former.outcome else panic("the pipe is large enough")
+  for table in make(sheet, metals.catalogue()).tables {
+    :allowed(found) = table.outcome else panic("the pipe is large enough")
     expect found.rows.size == angles.size
     for row in found.rows {
-      ends_at = released(metal, 1, former.pipe, row.bend_to)
+      ends_at = released(metal, 1, table.pipe, row.bend_to)
       expect (ends_at - F64(row.wanted)).abs() <= 1.5
 
-      share = plain.kept(metal, plain.stretch(1, former.pipe))
+      share = plain.kept(metal, plain.stretch(1, table.pipe))
       expect row.low <= plain.overbend(share, row.wanted) <= row.high
 
       // The flat length is what was wrapped around the pipe, to within the angle's rounding.
-      per_degree = pi * (F64(former.pipe) + 1.0) / 360.0
+      per_degree = pi * (F64(table.pipe) + 1.0) / 360.0
       expect (row.flat_length / per_degree - F64(row.bend_to)).abs() <= 0.6
     }
   }
@@ -78,9 +78,9 @@ test "after two tests, a real sheet ends within 1.5 degrees on a pipe that wasn'
 // The sheet in the curve is what lay on the pipe at "bend to", to within the angle's rounding.
 fn expect_lengths_match_angles(sheet: Batch, catalogue: [Family]) {
   plan = make(sheet, catalogue) catch _ { return }
-  for former in plan.formers {
-    :allowed(found) = former.outcome else continue
-    per_degree = pi * (F64(former.pipe) + F64(sheet.thickness)) / 360.0
+  for table in plan.tables {
+    :allowed(found) = table.outcome else continue
+    per_degree = pi * (F64(table.pipe) + F64(sheet.thickness)) / 360.0
     for row in found.rows {
       expect (row.flat_length / per_degree - F64(row.bend_to)).abs() <= 0.500_001
 
@@ -114,7 +114,7 @@ test "so they are when just two metals fit, which need 327 and 333 degrees" {
   ]
 
   plan = make(sheet, pair)
-  :allowed(found) = plan.formers[0].outcome else panic("the pipe is large enough")
+  :allowed(found) = plan.tables[0].outcome else panic("the pipe is large enough")
   expect plan.fitting == 2 and found.rows[0].low == 327 and found.rows[0].high == 333
   expect_lengths_match_angles(sheet, pair)
 }

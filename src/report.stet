@@ -2,7 +2,6 @@
 import unicode
 import ./agreement { Disagreement }
 import ./batch { Batch, Part, PartBend, TestBend, WantedCurve }
-import ./formers
 import ./geometry { Row }
 import ./layout { BlockedBend, Layout, Pattern }
 import ./marks { Marks, ShortLeg }
@@ -10,6 +9,7 @@ import ./overbend { out_of_reach }
 import ./pipe_table { Table }
 import ./plan { Plan }
 import ./sizing { Fallback, Sizing }
+import ./stretch_limit
 import ./units { Degrees, Length, WholeAngle, short }
 
 const legend = """
@@ -20,7 +20,7 @@ const legend = """
   """
 
 // Joins words as "a, b and c".
-fn listed(words: [Text]) -> Text {
+fn joined_with_and(words: [Text]) -> Text {
   last = words.last() else return ""
   if words.size == 1 { last } else { "{words[..words.size - 1].join(", ")} and {last}" }
 }
@@ -35,7 +35,7 @@ fn range(row: Row) -> Text {
   if row.low == row.high { "{row.low}°" } else { "{row.low}-{row.high}°" }
 }
 
-fn printed_rows(rows: [Row]) -> List<Text> {
+fn row_lines(rows: [Row]) -> List<Text> {
   var cells: List<List<Text>> = [["want", "bend to", "could be", "flat length", "deduct"]]
   for row in rows {
     deduction = row.deduction.map(millimetres) else "-"
@@ -60,16 +60,16 @@ fn needs_a_test(sheet: Batch, pipe: Length, row: Row) -> Bool {
 }
 
 fn allowed_section(sheet: Batch, pipe: Length, found: Table) -> Text {
-  stretch = formers.stretch_percent(sheet.thickness, pipe)
+  stretch = stretch_limit.stretch_percent(sheet.thickness, pipe)
   var text = "{short(pipe)} mm pipe: stretches the surface {short(stretch)}%"
 
   if found.rows.first() is some(row) {
     text.add(", and leaves an inside radius of {millimetres(row.inside_radius)}")
-    for line in printed_rows(found.rows) { text.add("\n  {line}") }
+    for line in row_lines(found.rows) { text.add("\n  {line}") }
   }
 
   if not found.too_springy.is_empty() {
-    angles = listed(found.too_springy.map(angle => "{angle}°"))
+    angles = joined_with_and(found.too_springy.map(angle => "{angle}°"))
     text.add("\n  Likely too springy for {angles}, even with a full turn around this pipe.")
   }
 
@@ -85,8 +85,8 @@ fn suggestion(worked: Plan) -> Text {
   match worked.advice {
     :find_pipe(least) => "None of your pipes is large enough. It takes {short(least)} mm or more."
     :use_pipe(pipe) => {
-      is_useless = worked.formers.any(former => {
-        former.pipe == pipe and former.outcome is :allowed(found) and found.rows.is_empty()
+      is_useless = worked.tables.any(table => {
+        table.pipe == pipe and table.outcome is :allowed(found) and found.rows.is_empty()
       })
 
       if is_useless {
@@ -99,7 +99,7 @@ fn suggestion(worked: Plan) -> Text {
 }
 
 fn refused_section(sheet: Batch, pipe: Length, suggested: Str) -> Text {
-  stretch = formers.stretch_percent(sheet.thickness, pipe)
+  stretch = stretch_limit.stretch_percent(sheet.thickness, pipe)
   "{short(pipe)} mm pipe: REFUSED, as it would stretch the surface {short(stretch)}%"
     + "\n  {suggested}"
 }
@@ -128,7 +128,7 @@ fn curve_line(sheet: Batch, curve: WantedCurve, found: Sizing) -> Text {
   answer: Text = match found {
     :sized(pipe, row) => sized_curve(pipe, row)
     :refused_pipe(pipe, instead) => {
-      stretch = formers.stretch_percent(sheet.thickness, pipe)
+      stretch = stretch_limit.stretch_percent(sheet.thickness, pipe)
       "REFUSED, as it would stretch the surface {short(stretch)}%. {curve_advice(instead)}"
     }
     :too_springy => "REFUSED, as the sheet is likely too springy"
@@ -171,7 +171,7 @@ fn blocked_bend(sheet: Batch, part: Part, blocked: BlockedBend, suggested: Str) 
   bend = part.bends[blocked.position]
   reason = match blocked.obstacle {
     :refused_pipe => {
-      stretch = formers.stretch_percent(sheet.thickness, bend.pipe)
+      stretch = stretch_limit.stretch_percent(sheet.thickness, bend.pipe)
       "the {short(bend.pipe)} mm pipe would stretch the surface {short(stretch)}%. {suggested}"
     }
     :too_springy => "likely too springy for {bend.angle}° on the {short(bend.pipe)} mm pipe."
@@ -198,8 +198,8 @@ fn part_section(sheet: Batch, part: Part, found: Layout, suggested: Str) -> Text
 pub fn workshop_table(sheet: Batch, worked: Plan) -> Text {
   // A pipe's section shows its own table.
   claim before allowed_section(_, pipe, shown) {
-    any former in worked.formers {
-      former.pipe == pipe and former.outcome is :allowed(found) and identical(found, shown)
+    any table in worked.tables {
+      table.pipe == pipe and table.outcome is :allowed(found) and identical(found, shown)
     }
   }
 
@@ -216,10 +216,10 @@ pub fn workshop_table(sheet: Batch, worked: Plan) -> Text {
   ]
 
   suggested = suggestion(worked)
-  for former in worked.formers {
-    sections.push(match former.outcome {
-      :refused => refused_section(sheet, former.pipe, suggested)
-      :allowed(found) => allowed_section(sheet, former.pipe, found)
+  for table in worked.tables {
+    sections.push(match table.outcome {
+      :refused => refused_section(sheet, table.pipe, suggested)
+      :allowed(found) => allowed_section(sheet, table.pipe, found)
     })
   }
 
@@ -271,7 +271,8 @@ pub fn contradictions(sheet: Batch, found: Disagreement) -> Text {
     })
   }
 
-  lines = listed(found.suspects.map(suspect => "line {sheet.tests[suspect.position].line}"))
+  lines =
+    joined_with_and(found.suspects.map(suspect => "line {sheet.tests[suspect.position].line}"))
   if found.is_tied {
     text.add("\nThere's no telling which is wrong. Repeat them, or add another test.\n")
   } else if sheet.tests.size - found.suspects.size >= 2 {

@@ -95,10 +95,10 @@ test "each pipe's section reads back as what was worked out for it" (_seed: u16)
   sections = workshop_table(sheet, worked).split_text("\n\n").list()
   expect sections.size == 1 + sheet.pipes.size + Int(worked.has_rows())
 
-  for i, former in worked.formers {
+  for i, table in worked.tables {
     section = sections[1 + i]
-    expect section.starts_with("{short(former.pipe)} mm pipe: ")
-    match former.outcome {
+    expect section.starts_with("{short(table.pipe)} mm pipe: ")
+    match table.outcome {
       :refused => expect section.contains("REFUSED") and not section.contains("°")
       :allowed(found) => {
         expect not section.contains("REFUSED")

@@ -1,10 +1,10 @@
 // Finds the pipe that leaves a wanted radius, or why the curve can't be made.
 import ./batch { Batch, WantedCurve }
-import ./formers { overstretches }
 import ./geometry { Row }
-import ./metals { Family, Kept, Metal, listed, whole }
+import ./metals { Family, Kept, Metal, members_of, whole }
 import ./overbend
 import ./pipe_table { is_too_springy }
+import ./stretch_limit { overstretches }
 import ./units { Length, Millimetres }
 
 // Pipes go up in steps of 0.1 mm, as far as 100 m.
@@ -30,7 +30,7 @@ spec fn is_enough(candidates: [Metal], thickness: Length, pipe: Length, radius: 
 // This goes by the table's inside radius, but in whole numbers, so that a tie isn't lost to
 // rounding. A sheet that springs back flat is wider than any radius.
 fn leaves_at_least(fitting: [Family], thickness: Length, pipe: Length, radius: Length) -> Bool {
-  claim result == is_enough(listed(fitting), thickness, pipe, radius)
+  claim result == is_enough(members_of(fitting), thickness, pipe, radius)
 
   shares = metals.kept_shares(fitting, units.surface_stretch(thickness, pipe))
   sprung = geometry.springback(shares)
@@ -67,14 +67,16 @@ spec fn is_just_enough(
 // binary search.
 fn smallest_pipe(fitting: [Family], thickness: Length, radius: Length) -> Length? {
   claim match result {
-    some(pipe) => is_just_enough(listed(fitting), thickness, pipe, radius)
-    none => not is_enough(listed(fitting), thickness, 100_000, radius)
+    some(pipe) => is_just_enough(members_of(fitting), thickness, pipe, radius)
+    none => not is_enough(members_of(fitting), thickness, 100_000, radius)
   }
 
   var too_few = 0, enough = most_steps + 1
   while enough - too_few > 1 {
-    invariant too_few == 0 or not is_enough(listed(fitting), thickness, diameter(too_few), radius)
-    invariant enough > most_steps or is_enough(listed(fitting), thickness, diameter(enough), radius)
+    invariant too_few == 0
+      or not is_enough(members_of(fitting), thickness, diameter(too_few), radius)
+    invariant enough > most_steps
+      or is_enough(members_of(fitting), thickness, diameter(enough), radius)
 
     steps = (too_few + enough) / 2
     if leaves_at_least(fitting, thickness, diameter(steps), radius) {
@@ -113,9 +115,9 @@ spec fn is_fallback_of(
 
 fn fallback(curve: WantedCurve, sheet: Batch, fitting: [Family]) -> Fallback {
   proved require sheet.limit < 100  // or else no pipe is refused
-  claim is_fallback_of(result, curve, sheet, listed(fitting))
+  claim is_fallback_of(result, curve, sheet, members_of(fitting))
 
-  pipe = Length.of(formers.least_diameter(sheet.thickness, sheet.limit)) else return :no_pipe
+  pipe = Length.of(stretch_limit.least_diameter(sheet.thickness, sheet.limit)) else return :no_pipe
   :allowed(found) = pipe_table.outcome(fitting, sheet, pipe, [curve.angle])
     else panic("the least diameter is within the limit")
   row = found.rows.first() else return :too_springy(pipe)
@@ -156,7 +158,7 @@ pub spec fn is_sizing_of(
 }
 
 pub fn make(curve: WantedCurve, sheet: Batch, fitting: [Family]) -> Sizing {
-  claim is_sizing_of(result, curve, sheet, listed(fitting))
+  claim is_sizing_of(result, curve, sheet, members_of(fitting))
 
   pipe = smallest_pipe(fitting, sheet.thickness, curve.radius) else return :no_pipe
   :allowed(found) = pipe_table.outcome(fitting, sheet, pipe, [curve.angle])
