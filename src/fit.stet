@@ -25,7 +25,8 @@ pub spec fn explains(
     <= whole * (tolerance.units + slack.units)
 }
 
-// The slack hides no contradiction that a protractor could show.
+// The slack hides no contradiction that a protractor could show. The 50 is half a degree, and on
+// purpose isn't worked out from `slack`.
 pub proof fn distant_repeats_contradict(
   metal: Metal,
   thickness: Length,

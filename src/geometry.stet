@@ -2,7 +2,7 @@
 import ./batch { Batch }
 import ./metals { Kept, whole }
 import ./overbend { Summary, out_of_reach }
-import ./units { Length, WholeAngle }
+import ./units { Length, WholeAngle, half_turn }
 
 // How to make one wanted angle on one pipe. Lengths are in millimetres.
 pub data Row {
@@ -35,7 +35,7 @@ fn row_with_radius(thickness: F64, middle_radius: F64, wanted: WholeAngle, angle
     inside_radius: middle_radius - thickness / 2.0,
     flat_length,
     setback,
-    deduction: if wanted <= 180 { 2.0 * setback - flat_length } else { none },
+    deduction: if wanted <= half_turn { 2.0 * setback - flat_length } else { none },
   }
 }
 

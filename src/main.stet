@@ -146,7 +146,7 @@ fn main() -> u8 {
 
 // The batch that was read lets its sheet be bent around this pipe.
 spec fn is_within_limit(pipe: Length) -> Bool {
-  last batch.parse returned sheet and not overstretches(sheet.thickness, sheet.limit, pipe.units)
+  last batch.parse returned sheet and not overstretches(sheet.thickness, sheet.limit, pipe)
 }
 
 // A pipe that overstretches the sheet gets no rows and no gauge, and no other pipe is refused.

@@ -1,5 +1,8 @@
 // Places a part's arcs, which are the curved sheet in its bends, along its blank. Each mark is
 // rounded from its own exact distance to the edge, so errors don't build up from bend to bend.
+//
+// The claims have their own numbers on purpose, so that they don't follow a slip in the constants.
+// A micrometre is 1_000_000 picometres, and 0.1 mm is 100 micrometres or 100_000_000 picometres.
 import ./units { Length }
 
 // Billionths of a millimetre. Whole numbers of them add up exactly, and they're just coarse enough

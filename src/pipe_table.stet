@@ -77,7 +77,7 @@ fn table_for(shares: [Kept], sheet: Batch, pipe: Length, wanted_angles: [WholeAn
 }
 
 pub fn outcome(fitting: [Family], sheet: Batch, pipe: Length, angles: [WholeAngle]) -> Outcome {
-  claim (result is :refused) == overstretches(sheet.thickness, sheet.limit, pipe.units)
+  claim (result is :refused) == overstretches(sheet.thickness, sheet.limit, pipe)
   claim if result is :allowed(found) {
     shares = metals.kept_shares(fitting, units.surface_stretch(sheet.thickness, pipe))
     is_table_of(found, shares, angles) and is_on_target(found, shares)

@@ -32,7 +32,7 @@ pub fn make(sheet: Batch, catalogue: [Family]) -> Plan {
   claim if succeeds { result.tables.map(table => table.pipe) == sheet.pipes }
   claim if succeeds {
     every table in result.tables {
-      (table.outcome is :refused) == overstretches(sheet.thickness, sheet.limit, table.pipe.units)
+      (table.outcome is :refused) == overstretches(sheet.thickness, sheet.limit, table.pipe)
     }
   }
 

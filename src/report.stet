@@ -56,7 +56,7 @@ fn is_untested(sheet: Batch, pipe: Length, wanted: WholeAngle) -> Bool {
 // The row is untested, and some metal's answer is further from it than two readings could differ.
 fn needs_a_test(sheet: Batch, pipe: Length, row: Row) -> Bool {
   doubt = max(row.high - row.bend_to, row.bend_to - row.low)
-  100 * doubt > 2 * sheet.tolerance.units and is_untested(sheet, pipe, row.wanted)
+  Degrees(doubt) > sheet.tolerance * 2 and is_untested(sheet, pipe, row.wanted)
 }
 
 fn allowed_section(sheet: Batch, pipe: Length, found: Table) -> Text {

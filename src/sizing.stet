@@ -5,14 +5,14 @@ import ./metals { Family, Kept, Metal, members_of, whole }
 import ./overbend
 import ./pipe_table { is_too_springy }
 import ./stretch_limit { overstretches }
-import ./units { Length, Millimetres }
+import ./units { Length, greatest_length, hundred_percent, pipe_step }
 
-// Pipes go up in steps of 0.1 mm, as far as 100 m.
-const step_micrometres = 100
-const most_steps = 1_000_000
+// Pipes go up in steps of 0.1 mm, as far as 100 m. The claims have their own 0.1 and 100_000 mm on
+// purpose, so that they don't follow a slip in the code's constants.
+const most_steps = greatest_length.units / pipe_step.units
 type Steps = Int where 1 <= it <= most_steps
 
-fn diameter(steps: Steps) -> Length { Length(Millimetres.units(step_micrometres * steps)) }
+fn diameter(steps: Steps) -> Length { Length(pipe_step * steps) }
 
 spec fn shares_on(candidates: [Metal], thickness: Length, pipe: Length) -> [Kept] {
   candidates.map(metal => metal.share(units.surface_stretch(thickness, pipe)))
@@ -95,8 +95,8 @@ pub type Fallback = usable(Length, Row) | too_springy(Length) | no_pipe
 // The pipe is whole tenths of a millimetre and is within the limit, and 0.1 mm less isn't.
 spec fn is_just_within_limit(sheet: Batch, pipe: Length) -> Bool {
   pipe.units % 100 == 0
-    and not overstretches(sheet.thickness, sheet.limit, pipe.units)
-    and overstretches(sheet.thickness, sheet.limit, pipe.units - 100)
+    and not overstretches(sheet.thickness, sheet.limit, pipe)
+    and overstretches(sheet.thickness, sheet.limit, pipe - 0.1)
 }
 
 spec fn is_fallback_of(
@@ -109,12 +109,12 @@ spec fn is_fallback_of(
     :usable(pipe, _) | :too_springy(pipe) => is_just_within_limit(sheet, pipe)
       and (found is :too_springy(_))
         == is_too_springy(shares_on(candidates, sheet.thickness, pipe), curve.angle)
-    :no_pipe => overstretches(sheet.thickness, sheet.limit, 100_000_000)
+    :no_pipe => overstretches(sheet.thickness, sheet.limit, 100_000)
   }
 }
 
 fn fallback(curve: WantedCurve, sheet: Batch, fitting: [Family]) -> Fallback {
-  proved require sheet.limit < 100  // or else no pipe is refused
+  proved require sheet.limit < hundred_percent  // or else no pipe is refused
   claim is_fallback_of(result, curve, sheet, members_of(fitting))
 
   pipe = Length.of(stretch_limit.least_diameter(sheet.thickness, sheet.limit)) else return :no_pipe
@@ -139,7 +139,7 @@ pub spec fn is_sizing_of(
 ) -> Bool {
   match found {
     :sized(pipe, row) => is_just_enough(candidates, sheet.thickness, pipe, curve.radius)
-      and not overstretches(sheet.thickness, sheet.limit, pipe.units)
+      and not overstretches(sheet.thickness, sheet.limit, pipe)
       and overbend.is_summary(
         row.low,
         row.bend_to,
@@ -147,7 +147,7 @@ pub spec fn is_sizing_of(
         overbend.answers(shares_on(candidates, sheet.thickness, pipe), curve.angle),
       )
     :refused_pipe(pipe, instead) => is_just_enough(candidates, sheet.thickness, pipe, curve.radius)
-      and overstretches(sheet.thickness, sheet.limit, pipe.units)
+      and overstretches(sheet.thickness, sheet.limit, pipe)
       and is_fallback_of(instead, curve, sheet, candidates)
     :too_springy => any pipe: Length {
       is_just_enough(candidates, sheet.thickness, pipe, curve.radius)

@@ -1,33 +1,32 @@
 // Which pipes a sheet may be bent around. This is all exact arithmetic on the user's own numbers.
-import ./units { Length, Millimetres, Percent, StretchLimit }
+import ./units { Length, Millimetres, Percent, StretchLimit, hundred_percent, pipe_step }
 
 // The rule as a user would check it: a full turn of the outer surface is too much longer than a
-// full turn of the sheet's middle, which keeps its length. The diameter is in micrometres.
-pub spec fn overstretches(thickness: Length, limit: StretchLimit, diameter: Int) -> Bool {
-  outer = diameter + 2 * thickness.units
-  middle = diameter + thickness.units
-  1000 * outer > (1000 + limit.units) * middle
+// full turn of the sheet's middle, which keeps its length.
+pub spec fn overstretches(thickness: Length, limit: StretchLimit, diameter: Millimetres) -> Bool {
+  unstretched = 1000  // 100% in a limit's units, and on purpose not the code's `hundred_percent`
+  outer = diameter.units + 2 * thickness.units
+  middle = diameter.units + thickness.units
+  unstretched * outer > (unstretched + limit.units) * middle
 }
 
 // The surface's stretch, rounded up so that a refused pipe never appears to be within the limit.
 pub fn stretch_percent(thickness: Length, pipe: Length) -> Percent {
-  claim every limit: StretchLimit {
-    (result > limit) == overstretches(thickness, limit, pipe.units)
-  }
+  claim every limit: StretchLimit { (result > limit) == overstretches(thickness, limit, pipe) }
 
-  Percent.units((1000 * thickness.units).ceil_div(pipe.units + thickness.units))
+  Percent.units((hundred_percent.units * thickness.units).ceil_div(pipe.units + thickness.units))
 }
 
 pub fn is_allowed(thickness: Length, limit: StretchLimit, pipe: Length) -> Bool {
-  claim result == not overstretches(thickness, limit, pipe.units)
+  claim result == not overstretches(thickness, limit, pipe)
 
   stretch_percent(thickness, pipe) <= limit
 }
 
 // The least that's within the limit, in steps of 0.1 mm. It may be 0, or over 100 m.
 pub fn least_diameter(thickness: Length, limit: StretchLimit) -> Millimetres {
-  tenths = (thickness.units * (1000 - limit.units)).ceil_div(100 * limit.units)
-  Millimetres.units(100 * tenths)
+  spare = hundred_percent.units - limit.units
+  pipe_step * (thickness.units * spare).ceil_div(pipe_step.units * limit.units)
 }
 
 pub type Advice =
@@ -37,22 +36,19 @@ pub type Advice =
 // What to use in place of a refused pipe.
 pub fn advice(thickness: Length, limit: StretchLimit, pipes: [Length]) -> Advice {
   claim if result is :use_pipe(chosen) {
-    pipes.has(chosen) and not overstretches(thickness, limit, chosen.units)
+    pipes.has(chosen) and not overstretches(thickness, limit, chosen)
   }
 
   claim if result is :use_pipe(chosen) {
-    every pipe in pipes {
-      overstretches(thickness, limit, pipe.units) == (pipe < chosen)
-    }
+    every pipe in pipes { overstretches(thickness, limit, pipe) == (pipe < chosen) }
   }
 
   claim if result is :find_pipe(_) {
-    every pipe in pipes { overstretches(thickness, limit, pipe.units) }
+    every pipe in pipes { overstretches(thickness, limit, pipe) }
   }
 
   claim if result is :find_pipe(least) {
-    not overstretches(thickness, limit, least.units)
-      and overstretches(thickness, limit, least.units - 100)
+    not overstretches(thickness, limit, least) and overstretches(thickness, limit, least - 0.1)
   }
 
   if pipes.filter(pipe => is_allowed(thickness, limit, pipe)).min() is some(pipe) {
@@ -67,10 +63,10 @@ pub fn usual_pipe(thickness: Length, limit: StretchLimit, pipes: [Length]) -> Le
   require not pipes.is_empty()
   claim pipes.has(result)
   claim every pipe in pipes {
-    if overstretches(thickness, limit, result.units) {
+    if overstretches(thickness, limit, result) {
       pipe <= result
     } else {
-      overstretches(thickness, limit, pipe.units) == (pipe < result)
+      overstretches(thickness, limit, pipe) == (pipe < result)
     }
   }
 

@@ -3,11 +3,16 @@
 
 pub type Millimetres = Decimal(3)
 
-// A thickness or a diameter, of up to 100 m.
-pub type Length = Millimetres where 0 < it.units <= 100_000_000
+// A thickness, a diameter, a radius or a leg.
+pub const greatest_length: Millimetres = 100_000  // 100 m
+pub type Length = Millimetres where 0 < it <= greatest_length
+
+// A pipe that the program picks, and that the user didn't list, is a whole number of these.
+pub const pipe_step: Millimetres = 0.1
 
 pub type Percent = Decimal(1)
-pub type StretchLimit = Percent where 0 < it.units <= 1000
+pub const hundred_percent: Percent = 100
+pub type StretchLimit = Percent where 0 < it <= hundred_percent
 
 // Angles count how far the sheet has turned: 0 is flat, 90 a corner and 180 a U.
 pub const full_turn = 360
@@ -19,10 +24,10 @@ pub type PartAngle = Int where 1 <= it <= half_turn
 
 // An angle that was read from a protractor.
 pub type Degrees = Decimal(2)
-pub type Reading = Degrees where 0 <= it.units <= 100 * full_turn
+pub type Reading = Degrees where 0 <= it <= Degrees(full_turn)
 
 // How far a reading may be off. The catalogue of metals is too coarse for less than half a degree.
-pub type Tolerance = Degrees where 50 <= it.units <= 100 * full_turn
+pub type Tolerance = Degrees where 0.5 <= it <= Degrees(full_turn)
 
 // The share of its length by which the outer surface of a bend has grown, as a fraction.
 pub fn surface_stretch(thickness: Length, pipe: Length) -> F64 {
