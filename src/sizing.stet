@@ -4,8 +4,8 @@ import ./geometry { Row }
 import ./metals { Family, Kept, Metal, members_of, whole }
 import ./overbend
 import ./pipe_table { is_too_springy }
-import ./stretch_limit { overstretches }
-import ./units { Length, greatest_length, hundred_percent, pipe_step }
+import ./stretch_limit { is_least_diameter, overstretches }
+import ./units { Length, Millimetres, greatest_length, hundred_percent, pipe_step }
 
 // Pipes go up in steps of 0.1 mm, as far as 100 m. The claims have their own 0.1 and 100_000 mm on
 // purpose, so that they don't follow a slip in the code's constants.
@@ -58,9 +58,10 @@ spec fn is_just_enough(
   pipe: Length,
   radius: Length,
 ) -> Bool {
-  pipe.units % 100 == 0
+  step: Millimetres = 0.1
+  pipe.units % step.units == 0
     and is_enough(candidates, thickness, pipe, radius)
-    and (pipe == 0.1 or not is_enough(candidates, thickness, Length(pipe - 0.1), radius))
+    and (pipe == step or not is_enough(candidates, thickness, Length(pipe - step), radius))
 }
 
 // A larger pipe leaves a wider curve, since no metal keeps more of a looser bend. So this is a
@@ -92,13 +93,6 @@ fn smallest_pipe(fitting: [Family], thickness: Length, radius: Length) -> Length
 // The smallest pipe within the stretch limit, and what its table would say of a curve's angle.
 pub type Fallback = usable(Length, Row) | too_springy(Length) | no_pipe
 
-// The pipe is whole tenths of a millimetre and is within the limit, and 0.1 mm less isn't.
-spec fn is_just_within_limit(sheet: Batch, pipe: Length) -> Bool {
-  pipe.units % 100 == 0
-    and not overstretches(sheet.thickness, sheet.limit, pipe)
-    and overstretches(sheet.thickness, sheet.limit, pipe - 0.1)
-}
-
 spec fn is_fallback_of(
   found: Fallback,
   curve: WantedCurve,
@@ -106,7 +100,7 @@ spec fn is_fallback_of(
   candidates: [Metal],
 ) -> Bool {
   match found {
-    :usable(pipe, _) | :too_springy(pipe) => is_just_within_limit(sheet, pipe)
+    :usable(pipe, _) | :too_springy(pipe) => is_least_diameter(sheet.thickness, sheet.limit, pipe)
       and (found is :too_springy(_))
         == is_too_springy(shares_on(candidates, sheet.thickness, pipe), curve.angle)
     :no_pipe => overstretches(sheet.thickness, sheet.limit, 100_000)

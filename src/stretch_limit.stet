@@ -23,8 +23,22 @@ pub fn is_allowed(thickness: Length, limit: StretchLimit, pipe: Length) -> Bool 
   stretch_percent(thickness, pipe) <= limit
 }
 
-// The least that's within the limit, in steps of 0.1 mm. It may be 0, or over 100 m.
+// The diameter is whole tenths of a millimetre and is within the limit, and 0.1 mm less isn't.
+pub spec fn is_least_diameter(
+  thickness: Length,
+  limit: StretchLimit,
+  diameter: Millimetres,
+) -> Bool {
+  step: Millimetres = 0.1  // on purpose not the code's `pipe_step`
+  diameter.units % step.units == 0
+    and not overstretches(thickness, limit, diameter)
+    and overstretches(thickness, limit, diameter - step)
+}
+
+// The smallest pipe within the limit, whether or not the user has it. It may be 0, or over 100 m.
 pub fn least_diameter(thickness: Length, limit: StretchLimit) -> Millimetres {
+  claim is_least_diameter(thickness, limit, result)
+
   spare = hundred_percent.units - limit.units
   pipe_step * (thickness.units * spare).ceil_div(pipe_step.units * limit.units)
 }
@@ -47,9 +61,7 @@ pub fn advice(thickness: Length, limit: StretchLimit, pipes: [Length]) -> Advice
     every pipe in pipes { overstretches(thickness, limit, pipe) }
   }
 
-  claim if result is :find_pipe(least) {
-    not overstretches(thickness, limit, least) and overstretches(thickness, limit, least - 0.1)
-  }
+  claim if result is :find_pipe(least) { is_least_diameter(thickness, limit, least) }
 
   if pipes.filter(pipe => is_allowed(thickness, limit, pipe)).min() is some(pipe) {
     return :use_pipe(pipe)
