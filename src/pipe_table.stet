@@ -47,7 +47,11 @@ pub spec fn is_on_target(found: Table, shares: [Kept]) -> Bool {
   }
 }
 
-// `shares` has what each fitting metal keeps of a bend on this pipe.
+// What each fitting metal keeps of a bend on this pipe.
+pub fn shares_on(fitting: [Family], thickness: Length, pipe: Length) -> List<Kept> {
+  metals.kept_shares(fitting, units.surface_stretch(thickness, pipe))
+}
+
 fn table_for(shares: [Kept], sheet: Batch, pipe: Length, wanted_angles: [WholeAngle]) -> Table {
   claim is_table_of(result, shares, wanted_angles)
   claim is_on_target(result, shares)
@@ -79,12 +83,23 @@ fn table_for(shares: [Kept], sheet: Batch, pipe: Length, wanted_angles: [WholeAn
 pub fn outcome(fitting: [Family], sheet: Batch, pipe: Length, angles: [WholeAngle]) -> Outcome {
   claim (result is :refused) == overstretches(sheet.thickness, sheet.limit, pipe)
   claim if result is :allowed(found) {
-    shares = metals.kept_shares(fitting, units.surface_stretch(sheet.thickness, pipe))
+    shares = shares_on(fitting, sheet.thickness, pipe)
     is_table_of(found, shares, angles) and is_on_target(found, shares)
   }
 
   if not stretch_limit.is_allowed(sheet.thickness, sheet.limit, pipe) { return :refused }
 
-  shares = metals.kept_shares(fitting, units.surface_stretch(sheet.thickness, pipe))
-  :allowed(table_for(shares, sheet, pipe, angles))
+  :allowed(table_for(shares_on(fitting, sheet.thickness, pipe), sheet, pipe, angles))
+}
+
+// The row that this pipe's table would have for one angle, or none if the sheet is too springy.
+pub fn single_row(fitting: [Family], sheet: Batch, pipe: Length, wanted: WholeAngle) -> Row? {
+  proved require not overstretches(sheet.thickness, sheet.limit, pipe)
+  claim (result is none) == is_too_springy(shares_on(fitting, sheet.thickness, pipe), wanted)
+  claim if result is some(row) {
+    angles = answers(shares_on(fitting, sheet.thickness, pipe), wanted)
+    overbend.is_summary(row.low, row.bend_to, row.high, angles)
+  }
+
+  table_for(shares_on(fitting, sheet.thickness, pipe), sheet, pipe, [wanted]).rows.first()
 }

@@ -109,19 +109,18 @@ fn sized_curve(pipe: Length, row: Row) -> Text {
     + "flat length {millimetres(row.flat_length)}"
 }
 
-fn smallest_within_limit(pipe: Length, remark: Str) -> Text {
+fn smallest_within_limit(pipe: Length, row: Row?) -> Text {
+  remark: Text = match row {
+    some(found) => "and leaves an inside radius of {millimetres(found.inside_radius)}"
+    none => "but the sheet is likely too springy for it"
+  }
+
   "The smallest pipe within the limit is {short(pipe)} mm, {remark}."
 }
 
-fn curve_advice(instead: Fallback) -> Text {
-  match instead {
-    :usable(pipe, row) => {
-      radius = millimetres(row.inside_radius)
-      smallest_within_limit(pipe, "and leaves an inside radius of {radius}")
-    }
-    :too_springy(pipe) => smallest_within_limit(pipe, "but the sheet is likely too springy for it")
-    :no_pipe => "No pipe up to 100 m is within the limit."
-  }
+fn curve_advice(instead: Fallback?) -> Text {
+  smallest = instead else return "No pipe up to 100 m is within the limit."
+  smallest_within_limit(smallest.pipe, smallest.row)
 }
 
 fn curve_line(sheet: Batch, curve: WantedCurve, found: Sizing) -> Text {

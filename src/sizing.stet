@@ -14,7 +14,7 @@ type Steps = Int where 1 <= it <= most_steps
 
 fn diameter(steps: Steps) -> Length { Length(pipe_step * steps) }
 
-spec fn shares_on(candidates: [Metal], thickness: Length, pipe: Length) -> [Kept] {
+spec fn shares_of(candidates: [Metal], thickness: Length, pipe: Length) -> [Kept] {
   candidates.map(metal => metal.share(units.surface_stretch(thickness, pipe)))
 }
 
@@ -23,7 +23,7 @@ spec fn shares_on(candidates: [Metal], thickness: Length, pipe: Length) -> [Kept
 spec fn is_enough(candidates: [Metal], thickness: Length, pipe: Length, radius: Length) -> Bool {
   wrapped = pipe.units + thickness.units
   wanted = 2 * radius.units + thickness.units
-  shares = shares_on(candidates, thickness, pipe)
+  shares = shares_of(candidates, thickness, pipe)
   2 * shares.count(kept => wrapped * whole >= wanted * kept) > shares.size
 }
 
@@ -32,7 +32,7 @@ spec fn is_enough(candidates: [Metal], thickness: Length, pipe: Length, radius: 
 fn leaves_at_least(fitting: [Family], thickness: Length, pipe: Length, radius: Length) -> Bool {
   claim result == is_enough(members_of(fitting), thickness, pipe, radius)
 
-  shares = metals.kept_shares(fitting, units.surface_stretch(thickness, pipe))
+  shares = pipe_table.shares_on(fitting, thickness, pipe)
   sprung = geometry.springback(shares)
   wrapped = pipe.units + thickness.units
   wanted = 2 * radius.units + thickness.units
@@ -90,37 +90,35 @@ fn smallest_pipe(fitting: [Family], thickness: Length, radius: Length) -> Length
   Steps.of(enough).map(diameter)
 }
 
-// The smallest pipe within the stretch limit, and what its table would say of a curve's angle.
-pub type Fallback = usable(Length, Row) | too_springy(Length) | no_pipe
+// The smallest pipe within the stretch limit, and its row for a curve's angle unless the sheet is
+// too springy for that.
+pub data Fallback { pipe: Length, row: Row? }
 
 spec fn is_fallback_of(
-  found: Fallback,
+  found: Fallback?,
   curve: WantedCurve,
   sheet: Batch,
   candidates: [Metal],
 ) -> Bool {
   match found {
-    :usable(pipe, _) | :too_springy(pipe) => is_least_diameter(sheet.thickness, sheet.limit, pipe)
-      and (found is :too_springy(_))
-        == is_too_springy(shares_on(candidates, sheet.thickness, pipe), curve.angle)
-    :no_pipe => overstretches(sheet.thickness, sheet.limit, 100_000)
+    some(Fallback { pipe, row }) => is_least_diameter(sheet.thickness, sheet.limit, pipe)
+      and (row is none) == is_too_springy(shares_of(candidates, sheet.thickness, pipe), curve.angle)
+    none => overstretches(sheet.thickness, sheet.limit, 100_000)
   }
 }
 
-fn fallback(curve: WantedCurve, sheet: Batch, fitting: [Family]) -> Fallback {
+// Returns none if no pipe up to 100 m is within the limit.
+fn fallback(curve: WantedCurve, sheet: Batch, fitting: [Family]) -> Fallback? {
   proved require sheet.limit < hundred_percent  // or else no pipe is refused
   claim is_fallback_of(result, curve, sheet, members_of(fitting))
 
-  pipe = Length.of(stretch_limit.least_diameter(sheet.thickness, sheet.limit)) else return :no_pipe
-  :allowed(found) = pipe_table.outcome(fitting, sheet, pipe, [curve.angle])
-    else panic("the least diameter is within the limit")
-  row = found.rows.first() else return :too_springy(pipe)
-  :usable(pipe, row)
+  pipe = try Length.of(stretch_limit.least_diameter(sheet.thickness, sheet.limit))
+  Fallback { pipe, row: pipe_table.single_row(fitting, sheet, pipe, curve.angle) }
 }
 
 pub type Sizing =
-  | sized(Length, Row)              // the pipe, and the row that its table would have
-  | refused_pipe(Length, Fallback)  // the pipe is past the stretch limit
+  | sized(Length, Row)               // the pipe, and the row that its table would have
+  | refused_pipe(Length, Fallback?)  // the pipe is past the stretch limit
   | too_springy
   | no_pipe
 
@@ -138,14 +136,14 @@ pub spec fn is_sizing_of(
         row.low,
         row.bend_to,
         row.high,
-        overbend.answers(shares_on(candidates, sheet.thickness, pipe), curve.angle),
+        overbend.answers(shares_of(candidates, sheet.thickness, pipe), curve.angle),
       )
     :refused_pipe(pipe, instead) => is_just_enough(candidates, sheet.thickness, pipe, curve.radius)
       and overstretches(sheet.thickness, sheet.limit, pipe)
       and is_fallback_of(instead, curve, sheet, candidates)
     :too_springy => any pipe: Length {
       is_just_enough(candidates, sheet.thickness, pipe, curve.radius)
-        and is_too_springy(shares_on(candidates, sheet.thickness, pipe), curve.angle)
+        and is_too_springy(shares_of(candidates, sheet.thickness, pipe), curve.angle)
     }
     :no_pipe => not is_enough(candidates, sheet.thickness, 100_000, curve.radius)
   }
@@ -155,8 +153,10 @@ pub fn make(curve: WantedCurve, sheet: Batch, fitting: [Family]) -> Sizing {
   claim is_sizing_of(result, curve, sheet, members_of(fitting))
 
   pipe = smallest_pipe(fitting, sheet.thickness, curve.radius) else return :no_pipe
-  :allowed(found) = pipe_table.outcome(fitting, sheet, pipe, [curve.angle])
-    else return :refused_pipe(pipe, fallback(curve, sheet, fitting))
-  row = found.rows.first() else return :too_springy
+  if not stretch_limit.is_allowed(sheet.thickness, sheet.limit, pipe) {
+    return :refused_pipe(pipe, fallback(curve, sheet, fitting))
+  }
+
+  row = pipe_table.single_row(fitting, sheet, pipe, curve.angle) else return :too_springy
   :sized(pipe, row)
 }

@@ -4,7 +4,7 @@ import ./plain
 import ./plan
 import ./report
 import ./samples
-import ./units { Millimetres, short }
+import ./units { short }
 
 test "a generated curve gets the plain solver's pipe" (_seed: u16) {
   catalogue = metals.spread(3, 4)
