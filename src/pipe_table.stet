@@ -2,16 +2,16 @@
 import ./batch { Batch }
 import ./geometry { Row }
 import ./metals { Family, Kept, whole }
-import ./overbend { answers, out_of_reach }
+import ./overbend { Summary, answers, out_of_reach }
 import ./stretch_limit { overstretches }
-import ./units { Length, WholeAngle, full_turn }
+import ./units { Degrees, Length, Tolerance, WholeAngle, full_turn }
 
 pub type Outcome = refused | allowed(Table)
 
 pub data Table {
   rows: List<Row>,
   too_springy: List<WholeAngle>,  // most of the metals would take more than a full turn
-  long_shots: List<WholeAngle>,   // those of `too_springy` that some metal can make
+  needs_a_test: Bool,  // some angle is in doubt, and this pipe hasn't been tested near it
 }
 
 // One of the batch's pipes, and its table unless it's refused.
@@ -33,11 +33,26 @@ pub spec fn is_table_of(found: Table, shares: [Kept], angles: [WholeAngle]) -> B
     }
 }
 
-// An angle is a long shot exactly when it's too springy for most of the metals, but not for all.
-spec fn has_long_shots_of(found: Table, shares: [Kept]) -> Bool {
-  found.long_shots == found.too_springy.filter(wanted => any angle in answers(shares, wanted) {
-    angle <= full_turn
-  })
+// Every test on this pipe ended at under half of the angle.
+spec fn is_beyond_tests(sheet: Batch, pipe: Length, wanted: WholeAngle) -> Bool {
+  every bend in sheet.tests { bend.pipe != pipe or bend.sprang_to * 2 < Degrees(wanted) }
+}
+
+// Beyond the tests, some metal can make an angle that's too springy for most, or a row's range
+// reaches over twice the tolerance from its "bend to".
+spec fn is_unsettled(found: Table, shares: [Kept], sheet: Batch, pipe: Length) -> Bool {
+  has_long_shot = any wanted in found.too_springy {
+    is_beyond_tests(sheet, pipe, wanted)
+      and any angle in answers(shares, wanted) { angle <= full_turn }
+  }
+
+  has_wide_row = any row in found.rows {
+    leeway = 2 * sheet.tolerance.units / Degrees(1).units
+    is_beyond_tests(sheet, pipe, row.wanted)
+      and (row.low < row.bend_to - leeway or row.high > row.bend_to + leeway)
+  }
+
+  has_long_shot or has_wide_row
 }
 
 // Bent to any row's angle, some one of the metals ends within half a degree of what was wanted.
@@ -52,15 +67,28 @@ pub fn shares_on(fitting: [Family], thickness: Length, pipe: Length) -> List<Kep
   metals.kept_shares(fitting, units.surface_stretch(thickness, pipe))
 }
 
+// Some metal can make an angle that's too springy for most, or some metal's answer is further from
+// the middle one than two readings could differ.
+fn is_in_doubt(angles: Summary, tolerance: Tolerance) -> Bool {
+  if angles.middle == out_of_reach { return angles.low < out_of_reach }
+  Degrees(max(angles.high - angles.middle, angles.middle - angles.low)) > tolerance * 2
+}
+
+// The angle is in doubt, and no test on this pipe got even halfway to it.
+fn calls_for_a_test(sheet: Batch, pipe: Length, wanted: WholeAngle, angles: Summary) -> Bool {
+  is_in_doubt(angles, sheet.tolerance)
+    and not sheet.tests.any(bend => bend.pipe == pipe and bend.sprang_to * 2 >= Degrees(wanted))
+}
+
 fn table_for(shares: [Kept], sheet: Batch, pipe: Length, wanted_angles: [WholeAngle]) -> Table {
   claim is_table_of(result, shares, wanted_angles)
   claim is_on_target(result, shares)
-  claim has_long_shots_of(result, shares)
+  claim result.needs_a_test == is_unsettled(result, shares, sheet, pipe)
 
   sprung = geometry.springback(shares)
   var rows = List<Row>()
   var too_springy = List<WholeAngle>()
-  var long_shots = List<WholeAngle>()
+  var needs_a_test = false
   for wanted in wanted_angles {
     angles = overbend.summarize(overbend.search_all(shares, wanted))
 
@@ -71,13 +99,14 @@ fn table_for(shares: [Kept], sheet: Batch, pipe: Length, wanted_angles: [WholeAn
     prove (angles.middle == out_of_reach) == is_too_springy(shares, wanted)
     if angles.middle == out_of_reach {
       too_springy.push(wanted)
-      if angles.low < out_of_reach { long_shots.push(wanted) }
     } else {
       rows.push(geometry.table_row(sheet, pipe, sprung, wanted, angles))
     }
+
+    needs_a_test = needs_a_test or calls_for_a_test(sheet, pipe, wanted, angles)
   }
 
-  Table { rows: rows, too_springy, long_shots }
+  Table { rows: rows, too_springy, needs_a_test }
 }
 
 pub fn outcome(fitting: [Family], sheet: Batch, pipe: Length, angles: [WholeAngle]) -> Outcome {

@@ -10,7 +10,7 @@ import ./pipe_table { Table }
 import ./plan { Plan }
 import ./sizing { Fallback, Sizing }
 import ./stretch_limit
-import ./units { Degrees, Length, WholeAngle, short }
+import ./units { Length, short }
 
 const legend = """
   Angles are turned from flat. Hold the sheet snug on the pipe at "bend to", and let go.
@@ -48,17 +48,6 @@ fn row_lines(rows: [Row]) -> List<Text> {
     .map(line => "{line}")
 }
 
-// No test on this pipe got even halfway to the angle.
-fn is_untested(sheet: Batch, pipe: Length, wanted: WholeAngle) -> Bool {
-  not sheet.tests.any(made => made.pipe == pipe and made.sprang_to * 2 >= Degrees(wanted))
-}
-
-// The row is untested, and some metal's answer is further from it than two readings could differ.
-fn needs_a_test(sheet: Batch, pipe: Length, row: Row) -> Bool {
-  doubt = max(row.high - row.bend_to, row.bend_to - row.low)
-  Degrees(doubt) > sheet.tolerance * 2 and is_untested(sheet, pipe, row.wanted)
-}
-
 fn allowed_section(sheet: Batch, pipe: Length, found: Table) -> Text {
   stretch = stretch_limit.stretch_percent(sheet.thickness, pipe)
   var text = "{short(pipe)} mm pipe: stretches the surface {short(stretch)}%"
@@ -73,8 +62,7 @@ fn allowed_section(sheet: Batch, pipe: Length, found: Table) -> Text {
     text.add("\n  Likely too springy for {angles}, even with a full turn around this pipe.")
   }
 
-  if found.rows.any(row => needs_a_test(sheet, pipe, row))
-      or found.long_shots.any(wanted => is_untested(sheet, pipe, wanted)) {
+  if found.needs_a_test {
     text.add("\n  The tests leave some doubt. Test this pipe near the angle that you want.")
   }
 

@@ -2,6 +2,7 @@
 import ./metals
 import ./plain
 import ./samples
+import ./units { WholeAngle }
 
 fn spanning(low: Int, bend_to: WholeAngle, high: Int) -> Row {
   Row {
@@ -31,23 +32,11 @@ test millimetres {
   -0.04 => "0.0 mm"
 }
 
-test "another test is asked for just past twice the tolerance, on either side" {
-  (low, high, ended_at, is_asked) = each(
-    (98, 102, "44.99", false),
-    (97, 100, "44.99", true),
-    (100, 103, "44.99", true),
-    (97, 103, "45", false),  // half of the wanted angle
-  )
-
-  sheet = batch.parse("thickness 1\nstretch 5%\npipes 20\ntest 20 50 {ended_at}")
-  expect needs_a_test(sheet, 20, spanning(low, 100, high)) == is_asked
-}
-
-test "a long shot asks for a test until one on its own pipe has ended at half the angle" {
-  (made, is_asked) = each(("20 360 44.99", true), ("20 360 45", false), ("20.001 360 45", true))
-  sheet = batch.parse("thickness 1\nstretch 5%\npipes 20\ntest {made}")
-  found = Table { rows: [], too_springy: [90, 180], long_shots: [90] }
-  expect allowed_section(sheet, 20, found).contains("some doubt") == is_asked
+test "a section with no rows still passes on its table's request for a test" {
+  needs_a_test = each(true, false)
+  sheet = batch.parse("thickness 1\nstretch 5%\npipes 20\ntest 20 90 85")
+  found = Table { rows: [], too_springy: [90, 180], needs_a_test }
+  expect allowed_section(sheet, 20, found).contains("some doubt") == needs_a_test
 }
 
 // The least and the most that a cell such as 94-95° tells its reader to expect.
