@@ -7,11 +7,16 @@ import ./layout { Layout }
 import ./metals { Family, members_of }
 import ./pipe_table { PipeTable, is_on_target, is_table_of }
 import ./sizing { Sizing }
-import ./stretch_limit { Advice, overstretches }
-import ./units
+import ./stretch_limit { is_least_diameter, is_smallest_allowed, overstretches }
+import ./units { Length, Millimetres }
 
-// `advice` is for the pipes that are refused. `layouts` has one for each of the batch's parts, and
-// `sizings` one for each of its curves.
+// What to use in place of a refused pipe.
+pub type Advice =
+  | use_pipe(Length)        // the smallest of the user's pipes that's within the limit
+  | too_springy(Length)     // that pipe, if it can't make any of its angles
+  | find_pipe(Millimetres)  // none is within the limit, and this is the least diameter that is
+
+// `layouts` has one for each of the batch's parts, and `sizings` one for each of its curves.
 pub data Plan {
   fitting: Size,
   tables: List<PipeTable>,
@@ -22,6 +27,33 @@ pub data Plan {
 
 pub fn Plan.has_rows(self) -> Bool {
   @tables.any(table => table.outcome is :allowed(found) and not found.rows.is_empty())
+}
+
+spec fn is_advice_for(given: Advice, sheet: Batch, tables: [PipeTable]) -> Bool {
+  match given {
+    :use_pipe(pipe) | :too_springy(pipe) => {
+      has_no_rows = any table in tables {
+        table.pipe == pipe and table.outcome is :allowed(found) and found.rows.size == 0
+      }
+
+      is_smallest_allowed(sheet.thickness, sheet.limit, sheet.pipes, pipe)
+        and (given is :too_springy(_)) == has_no_rows
+    }
+    :find_pipe(least) => is_least_diameter(sheet.thickness, sheet.limit, least)
+      and every pipe in sheet.pipes { overstretches(sheet.thickness, sheet.limit, pipe) }
+  }
+}
+
+fn advice(sheet: Batch, tables: [PipeTable]) -> Advice {
+  claim is_advice_for(result, sheet, tables)
+
+  pipe = stretch_limit.smallest_allowed(sheet.thickness, sheet.limit, sheet.pipes)
+    else return :find_pipe(stretch_limit.least_diameter(sheet.thickness, sheet.limit))
+  is_useless = tables.any(table => {
+    table.pipe == pipe and table.outcome is :allowed(found) and found.rows.is_empty()
+  })
+
+  if is_useless { :too_springy(pipe) } else { :use_pipe(pipe) }
 }
 
 // Fails with a Disagreement if no metal in the catalogue explains all the tests.
@@ -47,9 +79,7 @@ pub fn make(sheet: Batch, catalogue: [Family]) -> Plan {
     }
   }
 
-  claim if succeeds {
-    result.advice == stretch_limit.advice(sheet.thickness, sheet.limit, sheet.pipes)
-  }
+  claim if succeeds { is_advice_for(result.advice, sheet, result.tables) }
 
   claim if succeeds { result.layouts.size == sheet.parts.size }
   claim if succeeds {
@@ -76,7 +106,7 @@ pub fn make(sheet: Batch, catalogue: [Family]) -> Plan {
   Plan {
     fitting: metals.count(fitting),
     tables: tables,
-    advice: stretch_limit.advice(sheet.thickness, sheet.limit, sheet.pipes),
+    advice: advice(sheet, tables),
     layouts: sheet.parts.map(part => layout.make(part, tables)),
     sizings: sheet.curves.map(curve => sizing.make(curve, sheet, fitting)),
   }

@@ -7,7 +7,7 @@ import ./layout { BlockedBend, Layout, Pattern }
 import ./marks { Marks, ShortLeg }
 import ./overbend { out_of_reach }
 import ./pipe_table { Table }
-import ./plan { Plan }
+import ./plan { Advice, Plan }
 import ./sizing { Fallback, Sizing }
 import ./stretch_limit
 import ./units { Length, short }
@@ -69,20 +69,13 @@ fn allowed_section(sheet: Batch, pipe: Length, found: Table) -> Text {
   text
 }
 
-fn suggestion(worked: Plan) -> Text {
-  match worked.advice {
-    :find_pipe(least) => "None of your pipes is large enough. It takes {short(least)} mm or more."
-    :use_pipe(pipe) => {
-      is_useless = worked.tables.any(table => {
-        table.pipe == pipe and table.outcome is :allowed(found) and found.rows.is_empty()
-      })
-
-      if is_useless {
-        "The {short(pipe)} mm pipe is within the limit, but the sheet is likely too springy for it."
-      } else {
-        "Use the {short(pipe)} mm pipe instead."
-      }
+fn suggestion(advice: Advice) -> Text {
+  match advice {
+    :use_pipe(pipe) => "Use the {short(pipe)} mm pipe instead."
+    :too_springy(pipe) => {
+      "The {short(pipe)} mm pipe is within the limit, but the sheet is likely too springy for it."
     }
+    :find_pipe(least) => "None of your pipes is large enough. It takes {short(least)} mm or more."
   }
 }
 
@@ -202,7 +195,7 @@ pub fn workshop_table(sheet: Batch, worked: Plan) -> Text {
       + "\nFitted to {tests} read to within {short(sheet.tolerance)}°, which leaves {fitting}",
   ]
 
-  suggested = suggestion(worked)
+  suggested = suggestion(worked.advice)
   for table in worked.tables {
     sections.push(match table.outcome {
       :refused => refused_section(sheet, table.pipe, suggested)

@@ -43,31 +43,25 @@ pub fn least_diameter(thickness: Length, limit: StretchLimit) -> Millimetres {
   pipe_step * (thickness.units * spare).ceil_div(pipe_step.units * limit.units)
 }
 
-pub type Advice =
-  | use_pipe(Length)        // the smallest of the user's pipes that's allowed
-  | find_pipe(Millimetres)  // none is, and this is the least diameter that would be
+// It's one of the pipes, and just those that are smaller are past the limit.
+pub spec fn is_smallest_allowed(
+  thickness: Length,
+  limit: StretchLimit,
+  pipes: [Length],
+  chosen: Length,
+) -> Bool {
+  pipes.has(chosen)
+    and every pipe in pipes { overstretches(thickness, limit, pipe) == (pipe < chosen) }
+}
 
-// What to use in place of a refused pipe.
-pub fn advice(thickness: Length, limit: StretchLimit, pipes: [Length]) -> Advice {
-  claim if result is :use_pipe(chosen) {
-    pipes.has(chosen) and not overstretches(thickness, limit, chosen)
+// The smallest of the user's pipes that's within the limit.
+pub fn smallest_allowed(thickness: Length, limit: StretchLimit, pipes: [Length]) -> Length? {
+  claim match result {
+    some(chosen) => is_smallest_allowed(thickness, limit, pipes, chosen)
+    none => every pipe in pipes { overstretches(thickness, limit, pipe) }
   }
 
-  claim if result is :use_pipe(chosen) {
-    every pipe in pipes { overstretches(thickness, limit, pipe) == (pipe < chosen) }
-  }
-
-  claim if result is :find_pipe(_) {
-    every pipe in pipes { overstretches(thickness, limit, pipe) }
-  }
-
-  claim if result is :find_pipe(least) { is_least_diameter(thickness, limit, least) }
-
-  if pipes.filter(pipe => is_allowed(thickness, limit, pipe)).min() is some(pipe) {
-    return :use_pipe(pipe)
-  }
-
-  :find_pipe(least_diameter(thickness, limit))
+  pipes.filter(pipe => is_allowed(thickness, limit, pipe)).min()
 }
 
 // The pipe for a part's bend that names none: the smallest that's allowed, or else the largest.
@@ -82,8 +76,5 @@ pub fn usual_pipe(thickness: Length, limit: StretchLimit, pipes: [Length]) -> Le
     }
   }
 
-  match advice(thickness, limit, pipes) {
-    :use_pipe(pipe) => pipe
-    :find_pipe(_) => pipes.max() else panic("there's a pipe")
-  }
+  smallest_allowed(thickness, limit, pipes) else pipes.max() else panic("there's a pipe")
 }

@@ -14,12 +14,13 @@ test stretch_percent {
 }
 
 test "the smallest pipe within the limit is suggested, even from an unsorted list" {
-  expect advice(1, 10, [30, 4, 12, 8, 20]) == :use_pipe(12)
-  expect advice(1, 10, [8.999, 9]) == :use_pipe(9)
+  expect smallest_allowed(1, 10, [30, 4, 12, 8, 20]) == 12
+  expect smallest_allowed(1, 10, [8.999, 9]) == 9
 }
 
-test "with no such pipe, the least diameter is given, rounded up to 0.1 mm" {
-  expect advice(1, 10, [4, 8]) == :find_pipe(9)
-  expect advice(0.9, 7, []) == :find_pipe(12)
-  expect advice(100_000, 0.1, [100_000]) == :find_pipe(99_900_000)
+test "with no pipe within the limit, the least diameter is given, rounded up to 0.1 mm" {
+  expect smallest_allowed(1, 10, [4, 8]) is none and least_diameter(1, 10) == 9
+  expect smallest_allowed(0.9, 7, []) is none and least_diameter(0.9, 7) == 12
+  expect smallest_allowed(100_000, 0.1, [100_000]) is none
+    and least_diameter(100_000, 0.1) == 99_900_000
 }
