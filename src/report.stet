@@ -9,7 +9,7 @@ import ./overbend { out_of_reach }
 import ./pipe_table { Table }
 import ./plan { Advice, Plan }
 import ./sizing { Fallback, Sizing }
-import ./stretch_limit
+import ./stretch_limit { stretch_percent }
 import ./units { Length, short }
 
 const legend = """
@@ -49,7 +49,7 @@ fn row_lines(rows: [Row]) -> List<Text> {
 }
 
 fn allowed_section(sheet: Batch, pipe: Length, found: Table) -> Text {
-  stretch = stretch_limit.stretch_percent(sheet.thickness, pipe)
+  stretch = stretch_percent(sheet.thickness, pipe)
   var text = "{short(pipe)} mm pipe: stretches the surface {short(stretch)}%"
 
   if found.rows.first() is some(row) {
@@ -79,10 +79,13 @@ fn suggestion(advice: Advice) -> Text {
   }
 }
 
+// Why a pipe is refused, whether in the table, for a curve or for a part.
+fn would_stretch(sheet: Batch, pipe: Length) -> Text {
+  "would stretch the surface {short(stretch_percent(sheet.thickness, pipe))}%"
+}
+
 fn refused_section(sheet: Batch, pipe: Length, suggested: Str) -> Text {
-  stretch = stretch_limit.stretch_percent(sheet.thickness, pipe)
-  "{short(pipe)} mm pipe: REFUSED, as it would stretch the surface {short(stretch)}%"
-    + "\n  {suggested}"
+  "{short(pipe)} mm pipe: REFUSED, as it {would_stretch(sheet, pipe)}\n  {suggested}"
 }
 
 fn sized_curve(pipe: Length, row: Row) -> Text {
@@ -107,10 +110,8 @@ fn curve_advice(instead: Fallback?) -> Text {
 fn curve_line(sheet: Batch, curve: WantedCurve, found: Sizing) -> Text {
   answer: Text = match found {
     :sized(pipe, row) => sized_curve(pipe, row)
-    :refused_pipe(pipe, instead) => {
-      stretch = stretch_limit.stretch_percent(sheet.thickness, pipe)
-      "REFUSED, as it would stretch the surface {short(stretch)}%. {curve_advice(instead)}"
-    }
+    :refused_pipe(pipe, instead) =>
+      "REFUSED, as it {would_stretch(sheet, pipe)}. {curve_advice(instead)}"
     :too_springy => "REFUSED, as the sheet is likely too springy"
     :no_pipe => "REFUSED, as no pipe up to 100 m leaves so large a radius"
   }
@@ -151,8 +152,7 @@ fn blocked_bend(sheet: Batch, part: Part, blocked: BlockedBend, suggested: Str) 
   bend = part.bends[blocked.position]
   reason = match blocked.obstacle {
     :refused_pipe => {
-      stretch = stretch_limit.stretch_percent(sheet.thickness, bend.pipe)
-      "the {short(bend.pipe)} mm pipe would stretch the surface {short(stretch)}%. {suggested}"
+      "the {short(bend.pipe)} mm pipe {would_stretch(sheet, bend.pipe)}. {suggested}"
     }
     :too_springy => "likely too springy for {bend.angle}° on the {short(bend.pipe)} mm pipe."
   }
