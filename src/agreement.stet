@@ -13,9 +13,13 @@ pub data Opponents {
 
 pub data Suspect { position: Size, clash: Clash }
 
-// The suspects are the tests outside a largest group that agrees. If several groups are that large,
-// then `is_tied` is true, and a suspect is no likelier to be wrong than what it contradicts.
-pub data Disagreement { suspects: List<Suspect>, is_tied: Bool }
+pub type Verdict =
+  | tied      // several groups are the largest, so the suspects are no likelier to be wrong
+  | outvoted  // the other tests, of which there are two or more, are the one largest group
+  | too_few   // there's no tie, but fewer than two other tests
+
+// The suspects are the tests outside a largest group that agrees.
+pub data Disagreement { suspects: List<Suspect>, verdict: Verdict }
 
 pub spec fn is_in_all(fits: [BitSet], metal: Int) -> Bool {
   every fit in fits { fit.has(metal) }
@@ -123,11 +127,12 @@ fn disagreement(fits: [BitSet]) -> Disagreement {
     }
   }
 
+  is_tied = leaders.any(leader => agreeing.any(position => not fits[position].has(leader)))
   Disagreement {
     suspects: others.map(position => {
       Suspect { position, clash: clash(fits[position], fits, agreeing) }
     }),
-    is_tied: leaders.any(leader => agreeing.any(position => not fits[position].has(leader))),
+    verdict: if is_tied { :tied } else if agreeing.size >= 2 { :outvoted } else { :too_few },
   }
 }
 

@@ -20,7 +20,8 @@ fn expect_fair(masks: [u8], found: Disagreement) {
   everyone: List<Size> = List.filled_by(masks.size, i => i)
   cleared = everyone.filter(i => found.suspects.all(suspect => suspect.position != i))
   expect largest_groups(masks).has(cleared)
-  expect found.is_tied == (largest_groups(masks).size > 1)
+  expect (found.verdict is :tied) == (largest_groups(masks).size > 1)
+  expect (found.verdict is :outvoted) == (largest_groups(masks) == [cleared] and cleared.size >= 2)
 
   for suspect in found.suspects {
     own = masks[suspect.position]
@@ -68,7 +69,7 @@ test "three tests can contradict each other when no two of them do" {
     suspects: [
       Suspect { position: 1, clash: :contradicts(Opponents { singly: [], together: [0, 2] }) },
     ],
-    is_tied: true,
+    verdict: :tied,
   }
 }
 
@@ -77,6 +78,6 @@ test "one stray test is outvoted" {
     suspects: [
       Suspect { position: 0, clash: :contradicts(Opponents { singly: [1, 2], together: [] }) },
     ],
-    is_tied: false,
+    verdict: :outvoted,
   }
 }

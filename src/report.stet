@@ -253,11 +253,11 @@ pub fn contradictions(sheet: Batch, found: Disagreement) -> Text {
 
   lines =
     joined_with_and(found.suspects.map(suspect => "line {sheet.tests[suspect.position].line}"))
-  if found.is_tied {
-    text.add("\nThere's no telling which is wrong. Repeat them, or add another test.\n")
-  } else if sheet.tests.size - found.suspects.size >= 2 {
-    text.add("\nThe other tests agree with each other, so repeat or remove {lines}.\n")
-  }
+  text.add(match found.verdict {
+    :tied => "\nThere's no telling which is wrong. Repeat them, or add another test.\n"
+    :outvoted => "\nThe other tests agree with each other, so repeat or remove {lines}.\n"
+    :too_few => ""
+  })
 
   text
 }
