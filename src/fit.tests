@@ -1,7 +1,7 @@
 import sim
 import ./plain
 import ./samples
-import ./units { Millimetres, Reading }
+import ./units { Millimetres, Reading, WholeAngle }
 
 fn expect_plain_fit(families: [Family], thickness: Length, tolerance: Tolerance, bend: TestBend) {
   chosen = select(families, explaining(families, thickness, tolerance, bend))
@@ -45,11 +45,9 @@ test "a metal between the catalogue's is explained from readings to the nearest 
 
   families = metals.catalogue()
   var common = BitSet.new().complement(65 * 1024)
-  bends: List<(Length, Reading)> = [(6, 90), (33.7, 180), (114, 135)]
+  bends: List<(Length, WholeAngle)> = [(6, 90), (33.7, 180), (114, 135)]
   for (pipe, bent_to) in bends {
-    ends_at = F64(bent_to) * F64(plain.kept(metal, plain.stretch(0.9, pipe))) / 65_536.0
-    sprang_to = Reading(Degrees(ends_at.round().to_int() else panic("an angle is finite")))
-    common.retain_all(explaining(families, 0.9, 1, TestBend { line: 1, pipe, bent_to, sprang_to }))
+    common.retain_all(explaining(families, 0.9, 1, samples.measure(metal, 0.9, pipe, bent_to)))
   }
 
   expect not common.is_empty()

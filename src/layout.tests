@@ -1,11 +1,9 @@
 import ./batch { Batch }
 import ./metals
-import ./plain { Metal }
+import ./plain
 import ./plan
 import ./report
 import ./samples
-import ./stretch_limit
-import ./units { short }
 
 test meeting_distance {
   20, 180, picometres(100_000.0)       => none
@@ -18,84 +16,8 @@ test meeting_distance {
   20, 360, 0                           => none
 }
 
-// What the plain solver makes of a bend. `deductions` has every metal's.
-data PlainBend { bend_to: Int, is_in_doubt: Bool, arc: plain.Arc, deductions: List<F64> }
-
-fn plain_bend(sheet: Batch, candidates: [Metal], bend: PartBend) -> PlainBend {
-  stretch = plain.stretch(sheet.thickness, bend.pipe)
-  shares = candidates.map(metal => plain.kept(metal, stretch)).sorted()
-  arcs = shares.map(share => plain.arc(sheet.thickness, bend.pipe, share, bend.angle))
-  (_, bend_to, high) = plain.summary(shares.map(share => plain.overbend(share, bend.angle)))
-  PlainBend {
-    bend_to,
-    is_in_doubt: high > 360,
-    arc: arcs[arcs.size / 2],
-    deductions: arcs.map(arc => 2.0 * arc.setback - arc.length),
-  }
-}
-
-fn setbacks(bends: [PlainBend], leg: Size) -> F64 {
-  (bends.get(leg - 1)?.arc.setback else 0.0) + (bends.get(leg)?.arc.setback else 0.0)
-}
-
-// The lines that should follow "REFUSED".
-fn plain_reasons(sheet: Batch, part: Part, bends: [PlainBend], advice: Str) -> List<Text> {
-  var reasons = List<Text>()
-  for at, bend in part.bends {
-    pipe = "the {short(bend.pipe)} mm pipe"
-    stretch = stretch_limit.stretch_percent(sheet.thickness, bend.pipe)
-    if stretch > sheet.limit {
-      reasons.push("  Bend {at + 1}: {pipe} would stretch the surface {short(stretch)}%. {advice}")
-    } else if bends[at].bend_to > 360 {
-      reasons.push("  Bend {at + 1}: likely too springy for {bend.angle}° on {pipe}.")
-    }
-  }
-
-  if not reasons.is_empty() { return reasons }
-
-  for at, leg in part.legs {
-    if F64(leg) < setbacks(bends, at) {
-      least = ((10.0 * setbacks(bends, at)).ceil() / 10.0).to_fixed(1)
-      reasons.push("  Leg {at + 1}: {short(leg)} mm is too short. It takes {least} mm or more.")
-    }
-  }
-
-  reasons
-}
-
-fn plain_section(part: Part, bends: [PlainBend]) -> Text {
-  straights = List.filled_by(part.legs.size, at => F64(part.legs[at]) - setbacks(bends, at))
-  var lines = "", reached = straights[0], low = F64(part.legs[0]), high = F64(part.legs[0])
-  for at, bend in part.bends {
-    found = bends[at]
-    lines.add("\n  Bend {at + 1}: mark {reached.to_fixed(1)} and ")
-    reached += found.arc.length
-    lines.add("{reached.to_fixed(1)} mm, {short(bend.pipe)} mm pipe, ")
-    lines.add("bend to {found.bend_to}° for {bend.angle}°")
-    if bend.is_reversed { lines.add(", the other way") }
-
-    meet = F64(bend.pipe) / 2.0 / (F64(found.bend_to - 180).to_radians() / 2.0).tan()
-    if found.bend_to > 180 and straights[at] > meet and straights[at + 1] > meet {
-      lines.add("\n    Its legs meet {meet.floor()} mm from the curve while it's held.")
-    }
-
-    reached += straights[at + 1]
-    deductions = found.deductions.sorted_by(deduction => deduction)
-    low += F64(part.legs[at + 1]) - deductions[deductions.size - 1]
-    high += F64(part.legs[at + 1]) - deductions[0]
-  }
-
-  doubt = if bends.any(found => found.is_in_doubt) {
-    "the tests leave this in doubt"
-  } else {
-    "could be {low.to_fixed(1)} to {high.to_fixed(1)}"
-  }
-
-  "Part {part.name}: cut a blank {reached.to_fixed(1)} mm long ({doubt}){lines}"
-}
-
 // Cuts and marks the sheet as the section says, and measures the legs.
-fn expect_true_legs(section: Str, part: Part, bends: [PlainBend]) {
+fn expect_true_legs(section: Str, part: Part, bends: [plain.SolvedBend]) {
   var places: List<Str> = ["0"]
   for line in section.lines() {
     if line.words().list() is ["Bend", _, "mark", start, "and", end, ..] {
@@ -107,7 +29,7 @@ fn expect_true_legs(section: Str, part: Part, bends: [PlainBend]) {
   along = places.map(place => place.to_float() else panic("{place} isn't a number"))
   for at in 1..along.size { expect along[at - 1] <= along[at] }
   for at, leg in part.legs {
-    expect (along[2 * at + 1] - along[2 * at] + setbacks(bends, at) - F64(leg)).abs() <= 0.1
+    expect (along[2 * at + 1] - along[2 * at] + plain.setbacks(bends, at) - F64(leg)).abs() <= 0.1
   }
 }
 
@@ -120,10 +42,10 @@ fn expect_plain_parts(sheet: Batch, catalogue: [metals.Family]) {
   advice = printed.cut_text("mm pipe: REFUSED").1.map(rest => "{rest.lines()[1].trim()}") else ""
   for at, section in sections.last_items(sheet.parts.size) {
     part = sheet.parts[at]
-    bends = part.bends.map(bend => plain_bend(sheet, candidates, bend))
-    reasons = plain_reasons(sheet, part, bends, advice)
+    bends = part.bends.map(bend => plain.solve_bend(sheet, candidates, bend))
+    reasons = plain.part_refusals(sheet, part, bends, advice)
     if reasons.is_empty() {
-      expect section == plain_section(part, bends)
+      expect section == plain.part_section(part, bends)
       expect_true_legs(section, part, bends)
     } else {
       expect section == "Part {part.name}: REFUSED\n{reasons.join("\n")}"

@@ -1,6 +1,6 @@
 // These tests read the printed table back, as its user would.
 import ./metals
-import ./plain
+import ./plain { can_agree }
 import ./samples
 import ./units { WholeAngle }
 
@@ -97,19 +97,6 @@ test "each pipe's section reads back as what was worked out for it" (_seed: u16)
   }
 }
 
-// A test could change what's said of this angle, and none on this pipe ended at half of it.
-fn is_unsettled(sheet: Batch, pipe: Length, wanted: Int, answers: (Int, Int, Int)) -> Bool {
-  (low, middle, high) = answers
-  is_in_doubt = if middle > 360 {
-    low <= 360
-  } else {
-    [low, high].any(answer => F64((answer - middle).abs()) > 2.0 * F64(sheet.tolerance))
-  }
-
-  is_in_doubt
-    and sheet.tests.all(made => made.pipe != pipe or F64(made.sprang_to) < F64(wanted) / 2.0)
-}
-
 test "a section ends by asking for one test, just when any of its angles is unsettled" (
   _seed: u16,
 ) {
@@ -125,7 +112,7 @@ test "a section ends by asking for one test, just when any of its angles is unse
     section = sections[1 + i]
     var is_asked = false
     for at, answers in plain.angles(candidates, sheet, pipe) {
-      if is_unsettled(sheet, pipe, plain.wanted_angles(sheet, pipe)[at], answers) {
+      if plain.is_unsettled(sheet, pipe, plain.wanted_angles(sheet, pipe)[at], answers) {
         is_asked = not section.contains("REFUSED")
       }
     }
@@ -152,10 +139,6 @@ test "a refused pipe's section points to the smallest pipe that isn't refused" (
 // The tests whose numbers are quoted in the text.
 fn quoted(sheet: Batch, text: Str) -> List<TestBend> {
   sheet.tests.filter(bend => text.contains(described(bend)))
-}
-
-fn can_agree(catalogue: [metals.Family], sheet: Batch, tests: [TestBend]) -> Bool {
-  tests.is_empty() or not plain.fitting(catalogue, Batch { ..sheet, tests }).is_empty()
 }
 
 test "the plain solver bears out each printed contradiction, and finds no more pairs" (_seed: u16) {

@@ -45,47 +45,6 @@ test "the stretch limit comes before a curve's being too springy" {
   expect make(WantedCurve { radius: 50, angle: 90 }, sheet, steel) is :sized(_, _)
 }
 
-fn plain_stretch(sheet: Batch, pipe: Length) -> units.Percent {
-  units.Percent.units((1000 * sheet.thickness.units).ceil_div(pipe.units + sheet.thickness.units))
-}
-
-// Tries each tenth of a millimetre in turn.
-fn plain_advice(sheet: Batch, candidates: [plain.Metal], curve: WantedCurve) -> Text {
-  for tenths in 1..=1_000_000 {
-    pipe = Length(Millimetres.units(100 * tenths))
-    if plain_stretch(sheet, pipe) > sheet.limit { continue }
-
-    start = "The smallest pipe within the limit is {short(pipe)} mm"
-    (_, bend_to, _) = plain.angles(candidates, Batch { ..sheet, angles: [curve.angle] }, pipe)[0]
-    if bend_to > 360 {
-      return "{start}, but the sheet is likely too springy for it."
-    }
-
-    radius = plain.inside_radius(candidates, sheet.thickness, pipe) / 1000.0
-    return "{start}, and leaves an inside radius of {radius.to_fixed(1)} mm."
-  }
-
-  "No pipe up to 100 m is within the limit."
-}
-
-// What a curve's line says after its colon.
-fn plain_answer(sheet: Batch, candidates: [plain.Metal], curve: WantedCurve) -> Text {
-  pipe = plain.pipe_for(candidates, sheet.thickness, curve.radius) else panic("the curve is small")
-  stretch = plain_stretch(sheet, pipe)
-  if stretch > sheet.limit {
-    advice = plain_advice(sheet, candidates, curve)
-    return "REFUSED, as it would stretch the surface {short(stretch)}%. {advice}"
-  }
-
-  (low, bend_to, high) = plain.angles(candidates, Batch { ..sheet, angles: [curve.angle] }, pipe)[0]
-  if bend_to > 360 { return "REFUSED, as the sheet is likely too springy" }
-
-  up_to: Text = if high > 360 { "° or more" } else if high > low { "-{high}°" } else { "°" }
-  share = plain.middle_share(candidates, sheet.thickness, pipe)
-  length = plain.arc(sheet.thickness, pipe, share, curve.angle).length.to_fixed(1)
-  "{short(pipe)} mm pipe, bend to {bend_to}° (could be {low}{up_to}), flat length {length} mm"
-}
-
 test "generated curves print as the plain solver's do" (_seed: u16) {
   catalogue = metals.spread(3, 30)
   limit = units.StretchLimit(units.Percent.units(each(150, 1 + Sim.below(100))))
@@ -96,7 +55,7 @@ test "generated curves print as the plain solver's do" (_seed: u16) {
   candidates = plain.fitting(catalogue, sheet)
   expect section.lines().map(line => "{line}") == sheet.curves.map(curve => {
     "Curve of {curve.angle}° at {short(curve.radius)} mm radius: "
-      + plain_answer(sheet, candidates, curve)
+      + plain.curve_answer(sheet, candidates, curve)
   })
 }
 
