@@ -1,4 +1,5 @@
 import sim
+import ./samples
 
 const smallest = "thickness 0.9\nstretch 12%\npipes 20\ntest 20 90 85\n"
 
@@ -103,7 +104,7 @@ test "parts are read in order, even before their pipes" {
 
 test "a bend that names no pipe gets the smallest within the limit, or else the largest" {
   (pipes, expected) = each(("60 19 18.999", "19"), ("6 18.999 12", "18.999"), ("30", "30"))
-  sheet = parse("thickness 1\nstretch 5%\npipes {pipes}\ntest 20 90 85\npart a 50 90 50")
+  sheet = parse(samples.one_mm_sheet(pipes) + "test 20 90 85\npart a 50 90 50")
   expect units.short(sheet.parts[0].bends[0].pipe) == expected
 }
 

@@ -1,20 +1,6 @@
-import ./metals
 import ./report
-import ./samples
+import ./samples { row_of }
 import ./units { WholeAngle }
-
-fn bent(wanted: WholeAngle, bend_to: WholeAngle) -> Row {
-  Row {
-    wanted,
-    bend_to,
-    low: bend_to,
-    high: bend_to,
-    inside_radius: 1.0,
-    flat_length: 1.0,
-    setback: 1.0,
-    deduction: none,
-  }
-}
 
 // The text after the first `start`, up to the next `end`.
 fn between(text: Str, start: Str, end: Str) -> Text {
@@ -35,7 +21,7 @@ fn printed_size(drawing: Str) -> (F64, F64) {
 }
 
 test "one unit of a drawing prints as one millimetre, across and down" (pipe: Length) {
-  drawing = gauge(1, pipe, [bent(90, 94)]).text()
+  drawing = gauge(1, pipe, [row_of(90, 94)]).text()
   expect printed_size(drawing) == (view_box(drawing)[2], view_box(drawing)[3])
 
   // Only the labels are moved or turned, and nothing has a style of its own.
@@ -44,7 +30,7 @@ test "one unit of a drawing prints as one millimetre, across and down" (pipe: Le
 }
 
 test "the bar is as long as its caption says, and all of it is shown" {
-  drawing = gauge(1, each(20, 200), [bent(90, 94)]).text()
+  drawing = gauge(1, each(20, 200), [row_of(90, 94)]).text()
   (above, caption) = drawing.cut_text("This bar should measure ")
   promised = number((caption else "").cut_text(" mm").0)
 
@@ -63,7 +49,7 @@ test "the bar is as long as its caption says, and all of it is shown" {
 test "a gauge fits on A4 and on Letter" {
   (paper_width, paper_height) = each((210.0, 297.0), (215.9, 279.4))
   margin = number(between(style.text(), "@page \{ margin: ", "mm"))
-  (width, height) = printed_size(gauge(1, 20, [bent(90, 94)]).text())
+  (width, height) = printed_size(gauge(1, 20, [row_of(90, 94)]).text())
   heading = 30.0  // room for the title and three lines of text
 
   expect number(between(style.text(), "section \{ width: ", "mm")) == width
@@ -76,7 +62,7 @@ test "the style sheet doesn't resize the drawing" {
 }
 
 test "the fixed leg comes in level from the left, and ends under the pipe" (pipe: Length) {
-  drawing = gauge(1, pipe, [bent(90, 94)]).text()
+  drawing = gauge(1, pipe, [row_of(90, 94)]).text()
   radius = attribute(between(drawing, "<circle", "/>"), "r")
   leg = between(drawing, "class='fixed'", "/>")
   expect attribute(leg, "y1") == radius and attribute(leg, "y2") == radius
@@ -87,7 +73,7 @@ test "a label starts at the end of its own line, and reads away from the pipe" (
   pipe: Length,
   bend_to: WholeAngle,
 ) {
-  drawing = gauge(1, pipe, [bent(1, bend_to)]).text()
+  drawing = gauge(1, pipe, [row_of(1, bend_to)]).text()
   leg = between(drawing, "class='bent'", "</text>")
   [x, y] = between(leg, "translate(", ")").words().map(number) else panic("it isn't a point")
   expect (x - attribute(leg, "x2")).hypot(y - attribute(leg, "y2")) < 2.0
@@ -106,7 +92,7 @@ test "a drawn line leaves the pipe at the table's angle, and stays on the dial" 
   pipe: Length,
   bend_to: WholeAngle,
 ) {
-  drawing = gauge(1, pipe, [bent(1, bend_to)]).text()
+  drawing = gauge(1, pipe, [row_of(1, bend_to)]).text()
   radius = attribute(drawing.cut_text("<circle").1 else "", "r")
   expect (radius - if pipe <= 115 { F64(pipe) / 2.0 } else { 0.0 }).abs() < 0.001
 
@@ -124,7 +110,7 @@ test "a drawn line leaves the pipe at the table's angle, and stays on the dial" 
 }
 
 test "every row is on one page, clear of its neighbours" (angles: [WholeAngle; 30]) {
-  rows = List.filled_by(angles.size, i => bent(i + 1, angles[i]))
+  rows = List.filled_by(angles.size, i => row_of(i + 1, angles[i]))
   pages = paginate(rows)
   expect pages.flat_map(page => page).sorted_by(row => row.wanted) == rows
 
@@ -135,7 +121,8 @@ test "every row is on one page, clear of its neighbours" (angles: [WholeAngle; 3
 }
 
 test "lines that have room share a page" {
-  expect paginate([bent(45, 47), bent(50, 52), bent(51, 53), bent(90, 94)]).map(page => page.size)
+  expect paginate([row_of(45, 47), row_of(50, 52), row_of(51, 53), row_of(90, 94)])
+      .map(page => page.size)
     == [3, 1]
 }
 
@@ -154,7 +141,7 @@ fn printed_rows(printed: Str) -> List<(Text, Text, Text)> {
 }
 
 test "the gauges have one line for each printed row, however many pages it takes" (_seed: u16) {
-  catalogue = metals.spread(5, 100)
+  catalogue = samples.small_catalogue()
   sample = each(samples.any_batch(catalogue), samples.any_batch_with_parts(catalogue))
   sheet = Batch { ..sample, angles: [20, 21, 22, 90, 91, 300] }
   worked = plan.make(sheet, catalogue) catch _ { return }
@@ -171,8 +158,8 @@ test "the gauges have one line for each printed row, however many pages it takes
 }
 
 test "the file has the style that draws its lines, and the encoding of its degree signs" {
-  sheet = batch.parse("thickness 1\nstretch 5%\npipes 20\ntest 20 90 85")
-  head = document(sheet, plan.make(sheet, metals.spread(5, 100))).text().cut_text("<section>").0
+  sheet = samples.one_mm_batch()
+  head = document(sheet, plan.make(sheet, samples.small_catalogue())).text().cut_text("<section>").0
   expect head.contains(style.text()) and head.contains("<meta charset='utf-8'>")
 }
 

@@ -1,4 +1,5 @@
 import math { pi }
+import ./samples
 
 test "lengths agree with a drawing" {
   // The sheet is 2 thick, with an inside radius of 9 and an outside one of 11.
@@ -28,7 +29,7 @@ test "at every angle up to a U, the legs less the deduction make up the blank" {
 }
 
 test "a deduction has a range until some metal needs more than a full turn" {
-  sheet = batch.parse("thickness 1\nstretch 5%\npipes 20\ntest 20 90 85")
+  sheet = samples.one_mm_batch()
   (most_lost, high) = each((49_152, 360), (49_200, 361), (whole, 361))
   sprung = Summary { low: 16_384, middle: 32_768, high: most_lost }
   row = table_row(sheet, 20, sprung, 90, Summary { low: 120, middle: 180, high })

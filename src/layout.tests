@@ -56,29 +56,28 @@ fn expect_plain_parts(sheet: Batch, catalogue: [metals.Family]) {
 test "generated parts are printed as the plain solver lays them out, and come out true" (
   _seed: u16,
 ) {
-  catalogue = metals.spread(5, 100)
+  catalogue = samples.small_catalogue()
   expect_plain_parts(samples.any_batch_with_parts(catalogue), catalogue)
 }
 
 test "so are a part with every angle, and parts with several things wrong" {
   zigzag = List.filled_by(180, i => " {i + 1} 120.04 -{180 - i}@40 130.049").join("")
-  sheet = batch.parse("""
-    thickness 1
-    stretch 5%
-    pipes 6 20 40 150 400
-    test 20 90 80
-    part zigzag 50{zigzag}
-    part blocked 1 90 1 -180@400 1 90@6 1
-    part stubs 1 90 500 -20 1
-    part one-in-doubt 900 90 900 90@150 900
-    part elastic 9000 1@400 9000
-    """)
+  sheet = batch.parse(
+    samples.one_mm_sheet("6 20 40 150 400") + """
+      test 20 90 80
+      part zigzag 50{zigzag}
+      part blocked 1 90 1 -180@400 1 90@6 1
+      part stubs 1 90 500 -20 1
+      part one-in-doubt 900 90 900 90@150 900
+      part elastic 9000 1@400 9000
+      """
+  )
 
-  expect_plain_parts(sheet, metals.spread(5, 100))
+  expect_plain_parts(sheet, samples.small_catalogue())
 }
 
 test "a leg of the least that's asked for will do, and 0.1 mm less won't" (_seed: u16) {
-  catalogue = metals.spread(5, 100)
+  catalogue = samples.small_catalogue()
   sheet = samples.any_batch_with_parts(catalogue)
   worked = plan.make(sheet, catalogue) catch _ { return }
   var part = copy sheet.parts[0]

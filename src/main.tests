@@ -3,22 +3,17 @@ import server/scenarios {
   CommandResult, main_host, read_file, read_file_bytes, run_command, start_command, write_file,
 }
 import sim
-
-const drum: [u8] = embed "../examples/drum.txt"
-const drum_table: [u8] = embed "../examples/drum.out"
-
-// The test bends that follow this begin on line 4.
-const sheet_lines = "thickness 1\nstretch 5%\npipes 6 20\n"
+import ./samples { drum, drum_file, drum_table, one_mm_sheet }
 
 fn with_tool(scene: fn()) {
-  scenarios.run(main, autostart: false, files: [("drum", drum.utf8_lossy())], scene)
+  scenarios.run(main, autostart: false, files: [("drum", drum_file)], scene)
 }
 
 test "the example's table, from a file or from standard input" with scenarios {
   with_tool(() => {
-    expected = CommandResult { stdout: drum_table.utf8_lossy() }
+    expected = CommandResult { stdout: drum_table }
     expect run_command("drum") == expected
-    expect run_command("", input: drum.utf8_lossy()) == expected
+    expect run_command("", input: drum_file) == expected
   })
 }
 
@@ -28,7 +23,7 @@ test "bad input exits with 2" with scenarios {
       == CommandResult { exit_code: 2, stderr: "springback: \"x\": no such file or folder\n" }
     expect run_command("", input: "\nstretch 5% 6%")
       == CommandResult { exit_code: 2, stderr: "springback: line 2: stretch takes one number\n" }
-    expect run_command("", input: sheet_lines) == CommandResult {
+    expect run_command("", input: one_mm_sheet()) == CommandResult {
       exit_code: 2,
       stderr: "springback: there's no line for a test bend, such as 'test 21.3 90 85'\n",
     }
@@ -41,7 +36,8 @@ test "bad input exits with 2" with scenarios {
 
 test "a stray test is named, and there's no table" with scenarios {
   with_tool(() => {
-    result = run_command("", input: sheet_lines + "test 20 90 75\ntest 20 90 85\ntest 20 180 170")
+    result =
+      run_command("", input: one_mm_sheet() + "test 20 90 75\ntest 20 90 85\ntest 20 180 170")
     expect result.exit_code == 1 and result.stderr == "springback: the test bends need checking\n"
     expect result.stdout == """
       There's no table, because no metal fits all the test bends within 1°.
@@ -132,7 +128,7 @@ test "every stray is to be repeated, if two or more other tests agree" with scen
   )
 
   with_tool(() => {
-    expect run_command("", input: sheet_lines + tests).stdout.ends_with(ending)
+    expect run_command("", input: one_mm_sheet() + tests).stdout.ends_with(ending)
   })
 }
 
@@ -146,13 +142,13 @@ test "each kind of contradiction has its own words" with scenarios {
   )
 
   with_tool(() => {
-    result = run_command("", input: sheet_lines + tests)
+    result = run_command("", input: one_mm_sheet() + tests)
     expect result.exit_code == 1 and result.stdout.contains(words)
   })
 }
 
 test "a report quotes the user's own lines, numbers and tolerance" with scenarios {
-  input = sheet_lines + "tolerance 2.5" + "\n".repeat(8) + "test 33.7 45.5 "
+  input = one_mm_sheet() + "tolerance 2.5" + "\n".repeat(8) + "test 33.7 45.5 "
   with_tool(() => {
     expect run_command("", input: input + "42").stdout.contains("1 test bend read to within 2.5°,")
     expect run_command("", input: input + "50.25").stdout == """
@@ -173,20 +169,20 @@ test "readings on either side of one angle agree, if each is within the toleranc
   )
 
   with_tool(() => {
-    expect run_command("", input: sheet_lines + tests).exit_code == 0
+    expect run_command("", input: one_mm_sheet() + tests).exit_code == 0
   })
 }
 
 test "a wider tolerance lets rough tests agree" with scenarios {
   with_tool(() => {
-    result = run_command("", input: sheet_lines + "test 20 90 80\ntest 20 90 85\ntolerance 3")
+    result = run_command("", input: one_mm_sheet() + "test 20 90 80\ntest 20 90 85\ntolerance 3")
     expect result.exit_code == 0 and result.stdout.contains("   90°      98°")
   })
 }
 
 test "when every pipe is refused, the size that it takes is given" with scenarios {
   with_tool(() => {
-    result = run_command("", input: "thickness 1\nstretch 5%\npipes 18.999\ntest 20 90 85")
+    result = run_command("", input: one_mm_sheet("18.999") + "test 20 90 85")
     expect result.exit_code == 1 and result.stderr == "springback: none of the bends can be made\n"
     expect result.stdout.ends_with("""
       18.999 mm pipe: REFUSED, as it would stretch the surface 5.1%
@@ -198,7 +194,7 @@ test "when every pipe is refused, the size that it takes is given" with scenario
 
 test "a pipe that can't make any of the bends isn't recommended" with scenarios {
   with_tool(() => {
-    input = "thickness 1\nstretch 5%\npipes 6 2000\ntest 20 90 80\nangles 45 90"
+    input = one_mm_sheet("6 2000") + "test 20 90 80\nangles 45 90"
     result = run_command("", input: input)
     expect result.exit_code == 1
     expect result.stdout.contains("The 2000 mm pipe is within the limit, but")
@@ -209,7 +205,7 @@ test "a pipe that can't make any of the bends isn't recommended" with scenarios 
 test "a pipe that can make only some of them is recommended, and gets its gauge" with scenarios {
   with_tool(() => {
     result =
-      run_command("-g g.html", input: sheet_lines + "pipes 2000\ntest 20 90 80\nangles 90 360")
+      run_command("-g g.html", input: one_mm_sheet() + "pipes 2000\ntest 20 90 80\nangles 90 360")
     expect result.exit_code == 0 and result.stdout.contains("Use the 20 mm pipe instead.")
     expect result.stdout.contains("too springy for 360°,")
     expect read_file("g.html")?.count("class='bent'") == 1
@@ -226,7 +222,7 @@ test "another test is asked for only where it would help" with scenarios {
   )
 
   with_tool(() => {
-    result = run_command("", input: sheet_lines + more)
+    result = run_command("", input: one_mm_sheet() + more)
     expect result.exit_code == 0 and result.stdout.contains("leave some doubt") == is_asked
   })
 }
@@ -273,14 +269,14 @@ test "so it does beside a pipe that has rows and a gauge" with scenarios {
 
 test "a row that some metals can't reach says so" with scenarios {
   with_tool(() => {
-    result = run_command("", input: sheet_lines + "pipes 150\ntest 20 90 80\nangles 90")
+    result = run_command("", input: one_mm_sheet() + "pipes 150\ntest 20 90 80\nangles 90")
     expect result.exit_code == 0 and result.stdout.contains("90°     173°  122° or more")
   })
 }
 
 test "there's a gauge for each allowed pipe, and none for a refused one" with scenarios {
   with_tool(() => {
-    expect run_command("drum --gauges g.html") == CommandResult { stdout: drum_table.utf8_lossy() }
+    expect run_command("drum --gauges g.html") == CommandResult { stdout: drum_table }
     document = read_file("g.html") else panic("the gauges are missing")
     expect document.count("<svg") == 2 and document.count("class='bent'") == 8
     expect document.contains("the 21.3 mm pipe") and document.contains("the 60.3 mm pipe")
@@ -310,7 +306,7 @@ test "a pipe at the limit gets a row and a gauge, and one that's 0.001 mm less g
 }
 
 test "with no table, there are no gauges" with scenarios {
-  input = each(sheet_lines + "test 20 90 95", "thickness 1\nstretch 5%\npipes 6\ntest 20 90 85")
+  input = each(one_mm_sheet() + "test 20 90 95", one_mm_sheet("6") + "test 20 90 85")
   with_tool(() => {
     result = run_command("-g g.html", input: input)
     expect result.exit_code == 1 and result.stderr.contains("no gauges were written")
@@ -321,23 +317,23 @@ test "with no table, there are no gauges" with scenarios {
 test "the gauges don't overwrite the batch file, and aren't lost silently" with scenarios {
   with_tool(() => {
     expect run_command("drum -g ./drum").exit_code == 2
-    expect read_file("drum") == drum.utf8_lossy()
+    expect read_file("drum") == drum_file
     expect run_command("drum -g missing/g.html").exit_code == 3
   })
 }
 
 test "nor do they overwrite a batch file that comes on standard input" with scenarios {
   with_tool(() => {
-    result = run_command("-g drum", input: drum)
-    expect read_file("drum") == drum.utf8_lossy()
+    result = run_command("-g drum", input: drum_file)
+    expect read_file("drum") == drum_file
     expect result.exit_code == 2
   })
 }
 
 test "no run loses a file of test bends, whichever batch it reads" with scenarios {
   measurements = each(
-    drum.utf8_lossy(),
-    sheet_lines + "test 20 90 85",
+    drum_file,
+    one_mm_sheet() + "test 20 90 85",
     "\u{feff}test 20 90 85  # the rest is still to come",
     "thicknes 1\r\n\ttest 20 90 85,5\r\n",
   )
@@ -345,7 +341,7 @@ test "no run loses a file of test bends, whichever batch it reads" with scenario
   arguments = each("-g kept", "drum -g kept", "-g ./kept drum", "kept -g kept")
   with_tool(() => {
     write_file("kept", measurements)
-    result = run_command(arguments, input: drum)
+    result = run_command(arguments, input: drum_file)
     expect read_file("kept") == measurements
     expect result.exit_code == 2
   })
@@ -368,10 +364,11 @@ fn run_while_saving(contents: [u8], input: Str) -> CommandResult {
 
 test "the gauges don't overwrite a batch in UTF-16, or a file of parts" with scenarios {
   tray = "part tray 40 90 200\n"
-  contents = each(concat([[0xff, 0xfe], drum.flat_map(byte => [byte, 0])]), copy tray.bytes)
+  contents =
+    each(concat([[0xff, 0xfe], drum_file.bytes.flat_map(byte => [byte, 0])]), copy tray.bytes)
   with_tool(() => {
     write_file("kept", contents)
-    expect_no_overwrite(run_command("--gauges kept", input: drum_lines + tray))
+    expect_no_overwrite(run_command("--gauges kept", input: drum() + tray))
     expect read_file_bytes("kept") == contents
   })
 }
@@ -379,8 +376,8 @@ test "the gauges don't overwrite a batch in UTF-16, or a file of parts" with sce
 test "nor do they overwrite a batch that's saved as it's typed" with scenarios {
   with_tool(() => {
     write_file("kept", "")
-    expect_no_overwrite(run_while_saving(drum, drum.utf8_lossy()))
-    expect read_file("kept") == drum.utf8_lossy()
+    expect_no_overwrite(run_while_saving(drum_file, drum_file))
+    expect read_file("kept") == drum_file
   })
 }
 
@@ -389,9 +386,9 @@ const saved_opening = "<!doctype html>\n<meta charset='utf-8'>\n<title>Overbend 
 
 // The last three have no table: their tests clash, their pipe is refused, or they're bad input.
 const batches: List<Text> = [
-  sheet_lines + "test 20 90 85",
-  sheet_lines + "test 20 90 95",
-  "thickness 1\nstretch 5%\npipes 6\ntest 20 90 85",
+  one_mm_sheet() + "test 20 90 85",
+  one_mm_sheet() + "test 20 90 95",
+  one_mm_sheet("6") + "test 20 90 85",
   "thicknes 1",
 ]
 
@@ -424,7 +421,7 @@ test "any file but gauges is kept, whatever the batch, and however late it's sav
 test "earlier gauges and empty files are replaced" with scenarios {
   with_tool(() => {
     _ = run_command("drum -g fresh.html")
-    _ = run_command("-g g.html", input: sheet_lines + "test 20 90 85")
+    _ = run_command("-g g.html", input: one_mm_sheet() + "test 20 90 85")
     earlier = read_file("g.html") else panic("the gauges are missing")
     write_file("g.html", each(earlier, "", saved_opening, saved_opening + "test 20 90 85\n"))
     expect run_command("drum -g g.html").exit_code == 0
@@ -460,7 +457,7 @@ test "any numbers in range get an answer, with no broken number in it" (
 }
 
 test "a damaged file is read or refused, and never panics" (position: u16, new_byte: u8?) {
-  var input = copy drum
+  var input = copy drum_file.bytes
   index = Int(position) % input.size
   if new_byte is some(byte) { input[index] = byte } else { input.truncate(index) }
   sheet = batch.parse(input.utf8_lossy()) catch mistake {
@@ -481,7 +478,7 @@ test "a reader that goes away ends the tool with 141" with scenarios {
 
 test "it doesn't leave an earlier batch's gauges in the file" with scenarios {
   with_tool(() => {
-    _ = run_command("-g g.html", input: sheet_lines + "test 20 90 85")
+    _ = run_command("-g g.html", input: one_mm_sheet() + "test 20 90 85")
     process = start_command("drum -g g.html")
     process.close_output()
     expect process.wait_for_exit(1m) == 141
@@ -489,16 +486,13 @@ test "it doesn't leave an earlier batch's gauges in the file" with scenarios {
   })
 }
 
-const drum_lines = "thickness 0.9\nstretch 12%\npipes 6 21.3 60.3\n"
-  + "test 21.3 90 86\ntest 21.3 180 172\ntest 60.3 120 108.5\n"
-
 // What's printed after the legend and a blank line.
 fn printed_parts(result: CommandResult) -> Text {
   result.stdout.cut_text("outside of the curve.\n\n").1 else panic("there are no parts")
 }
 
 test "a part comes after the table, which is otherwise the same" with scenarios {
-  input = drum_lines + "angles 90\n"
+  input = drum() + "angles 90\n"
   tray = """
 
     Part tray: cut a blank 268.7 mm long (could be 268.5 to 268.9)
@@ -518,7 +512,7 @@ test "bends may turn the other way, and their angles join the usual ones" with s
     + "part hood 100 37@60.300 150 -100 30.25  # the pipes come later\n"
 
   with_tool(() => {
-    result = run_command("", input: parts + drum_lines)
+    result = run_command("", input: parts + drum())
     expect result.exit_code == 0 and printed_parts(result) == """
       Part hat: cut a blank 186.5 mm long (could be 186.3 to 186.6)
         Bend 1: mark 12.9 and 31.2 mm, 21.3 mm pipe, bend to 94° for 90°
@@ -532,7 +526,7 @@ test "bends may turn the other way, and their angles join the usual ones" with s
 
       """
 
-    usual = run_command("", input: drum_lines).stdout
+    usual = run_command("", input: drum()).stdout
     expect result.stdout.cut_text("\nPart ").0.lines().filter(line => not usual.contains(line)) == [
       "  100°     105°  104-105°      20.3 mm    3.9 mm",
       "   37°      41°    40-41°      21.8 mm    1.1 mm",
@@ -541,7 +535,7 @@ test "bends may turn the other way, and their angles join the usual ones" with s
 }
 
 test "a part is warned that its legs meet, if both are long enough" with scenarios {
-  input = drum_lines + """
+  input = drum() + """
     angles 45
     part long-u 200 180 200
     part hook 200 -180 160
@@ -592,7 +586,7 @@ test "a springy bend is refused, or leaves the blank in doubt" with scenarios {
 
 test "refused parts are named, and the table, the gauges and the other parts are still made"
     with scenarios {
-  input = drum_lines + """
+  input = drum() + """
     angles 90
     part sharp 5 90@6 50 70 50 -20@6 50
     part narrow 10 90 24 90 50
@@ -642,7 +636,7 @@ test "with no rows, parts are refused, and the message is the table's" with scen
 }
 
 test "contradictory tests give no parts" with scenarios {
-  input = drum_lines + "test 21.3 90 70\n"
+  input = drum() + "test 21.3 90 70\n"
   with_tool(() => {
     result = run_command("", input: input + "part tray 40 90 200\npart sharp 5 90@6 5")
     expect result.exit_code == 1 and result == run_command("", input: input)
@@ -656,7 +650,7 @@ test "a bad part exits with 2, and nothing is printed" with scenarios {
   )
 
   with_tool(() => {
-    result = run_command("", input: drum_lines + parts)
+    result = run_command("", input: drum() + parts)
     expect result.exit_code == 2 and result.stdout == ""
     expect result.stderr.starts_with("springback: line {line}: ")
   })
@@ -673,7 +667,7 @@ test "a name that isn't plain UTF-8 text is refused, and isn't printed" with sce
   )
 
   with_tool(() => {
-    expect run_command("", input: concat([drum_lines, parts])) == CommandResult {
+    expect run_command("", input: concat([drum(), parts])) == CommandResult {
       exit_code: 2,
       stderr: "springback: line {line}: part names must be plain UTF-8 text\n",
     }
@@ -688,7 +682,7 @@ fn expect_exact_or_refused(name: [u8]) {
   is_plain = name.utf8() is some(text)
     and text.char_list().all(letter => Int(letter) is not (0..=0x1f | 0x7f..=0x9f | 0xfffd))
 
-  sheet = parse_batch(concat([drum_lines, "part ", name, " 40 90 40"])) catch stop {
+  sheet = parse_batch(concat([drum(), "part ", name, " 40 90 40"])) catch stop {
     expect not is_plain
     expect stop == Stop { exit: :bad_input, message: "line 7: part names must be plain UTF-8 text" }
     return
@@ -714,7 +708,7 @@ test "so is each single byte, and each character near the ones that are refused"
 
 test "a comment may be in an older encoding, beside a name in UTF-8" with scenarios {
   comment = in_old_encoding("# 90° für das Café\n")
-  input = concat([drum_lines, "part Tür 40 90 40", comment, "part Tör 50 90 50"])
+  input = concat([drum(), "part Tür 40 90 40", comment, "part Tör 50 90 50"])
   with_tool(() => {
     result = run_command("", input: input)
     expect result.exit_code == 0
@@ -724,14 +718,11 @@ test "a comment may be in an older encoding, beside a name in UTF-8" with scenar
 
 test "every refused part is named, however many there are" with scenarios {
   names = List.filled_by(3000, i => "bracket-number-{i}")
-  input = drum_lines + names.map(name => "part {name} 1 90 1\n").join("")
+  input = drum() + names.map(name => "part {name} 1 90 1\n").join("")
   with_tool(() => {
     expect run_command("", input: input).stderr.ends_with(": {names.join(", ")}\n")
   })
 }
-
-const two_pipe_lines = "thickness 0.9\nstretch 12%\npipes 21.3 60.3\n"
-  + "test 21.3 90 86\ntest 21.3 180 172\ntest 60.3 120 108.5\n"
 
 const springy_lines = "thickness 0.4\nstretch 12%\ntest 12 180 170\ntest 60.3 180 143\n"
 
@@ -748,14 +739,16 @@ fn expect_curves(input: Str, exit_code: Int, lines: Str) {
 
 test "a curve gets its pipe, after the table" with scenarios {
   with_tool(() => {
-    expect_curves(two_pipe_lines + "angles 90\ncurve 50 90\n", 0, """
+    expect_curves(drum("21.3 60.3") + "angles 90\ncurve 50 90\n", 0, """
       Curve of 90° at 50 mm radius: 87.3 mm pipe, bend to 103° (could be 100-106°), flat length 79.3 mm
       """)
   })
 }
 
 test "curves come together before the parts, in order and with their repeats" with scenarios {
-  input = "curve 286 45  # a patch for the drum\ncurve 25.50 240\n{two_pipe_lines}angles 45\n"
+  input = "curve 286 45  # a patch for the drum\ncurve 25.50 240\n"
+    + drum("21.3 60.3")
+    + "angles 45\n"
     + "part lid 15 90 200\ncurve 11.15 45\ncurve 11.2 45\ncurve 286 45\n"
 
   with_tool(() => {
@@ -795,7 +788,7 @@ test "a curve is printed when the table has no rows, and the exit code stays 1" 
 test "a curve's pipe may be at the stretch limit, but not past it" with scenarios {
   (pipe, exit_code) = each((20, 0), (6, 1))
   advice = "The smallest pipe within the limit is 19 mm, and leaves an inside radius of 10.0 mm."
-  input = "thickness 1\nstretch 5%\npipes {pipe}\ntest 20 90 85\ncurve 10 90\ncurve 9.99 90\n"
+  input = one_mm_sheet("{pipe}") + "test 20 90 85\ncurve 10 90\ncurve 9.99 90\n"
   with_tool(() => {
     expect_curves(input, exit_code, """
       Curve of 90° at 10 mm radius: 19 mm pipe, bend to 95° (could be 94-96°), flat length 16.6 mm
@@ -811,8 +804,7 @@ test "a refused curve points to the smallest pipe within the limit, whatever the
     ("6 21.3", 360, 1, "The 21.3 mm pipe is within the limit, but the sheet is likely too springy"),
   )
 
-  input = drum_lines.replace("pipes 6 21.3 60.3", "pipes {pipes}\nangles {angles}")
-    + "curve 3.3 90\ncurve 3.35 90\ncurve 2 360\ncurve 2 90\n"
+  input = drum(pipes) + "angles {angles}\ncurve 3.3 90\ncurve 3.35 90\ncurve 2 360\ncurve 2 90\n"
 
   with_tool(() => {
     expect run_command("", input: input).stdout.contains("13.1%\n  {table_advice}")
@@ -848,7 +840,7 @@ test "a curve is refused if even a 100 m pipe is too small" with scenarios {
 
 test "a curve doesn't hide a refused part" with scenarios {
   with_tool(() => {
-    expect_curves(drum_lines + "part sharp 5 90@6 50\ncurve 50 90\ncurve 100000 90\n", 1, """
+    expect_curves(drum() + "part sharp 5 90@6 50\ncurve 50 90\ncurve 100000 90\n", 1, """
       Curve of 90° at 50 mm radius: 87.3 mm pipe, bend to 103° (could be 100-106°), flat length 79.3 mm
       Curve of 90° at 100000 mm radius: REFUSED, as the sheet is likely too springy
       """)
@@ -856,7 +848,7 @@ test "a curve doesn't hide a refused part" with scenarios {
 }
 
 test "contradictory tests give no curves" with scenarios {
-  input = two_pipe_lines + "test 21.3 90 75\n"
+  input = drum("21.3 60.3") + "test 21.3 90 75\n"
   with_tool(() => {
     result = run_command("", input: input + "curve 50 90\n")
     expect result.exit_code == 1 and result == run_command("", input: input)
@@ -866,7 +858,7 @@ test "contradictory tests give no curves" with scenarios {
 test "a bad curve exits with 2, and nothing is printed" with scenarios {
   (curves, line) = each(("curve 50\n", 7), ("curve 50 90\ncurve 50 -90\n", 8))
   with_tool(() => {
-    result = run_command("", input: two_pipe_lines + curves)
+    result = run_command("", input: drum("21.3 60.3") + curves)
     expect result.exit_code == 2 and result.stdout == ""
     expect result.stderr.starts_with("springback: line {line}: ")
   })
@@ -913,10 +905,7 @@ test "rough readings in an untidy file get a table, with angles from a corner to
 
 test "parts named Lid and lid are both laid out, on a pipe that's exactly at the limit"
     with scenarios {
-  input = """
-    thickness 1
-    stretch 5%
-    pipes 19 18.999
+  input = one_mm_sheet("19 18.999") + """
     angles 90
     test 18.999 90 87
     part Lid 30 +90 100
@@ -954,8 +943,7 @@ test "parts named Lid and lid are both laid out, on a pipe that's exactly at the
 }
 
 test "a test that fits no metal is to be repeated, if the others agree" with scenarios {
-  input = "thickness 1\nstretch 5%\npipes 20\n"
-    + "tolerance 0.5\ntest 20 90 85\ntest 900 90 90\ntest 20 180 170\n"
+  input = one_mm_sheet("20") + "tolerance 0.5\ntest 20 90 85\ntest 900 90 90\ntest 20 180 170\n"
 
   with_tool(() => {
     result = run_command("-g gauges.html", input: input)

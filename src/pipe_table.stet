@@ -106,7 +106,7 @@ fn table_for(shares: [Kept], sheet: Batch, pipe: Length, wanted_angles: [WholeAn
     needs_a_test = needs_a_test or calls_for_a_test(sheet, pipe, wanted, angles)
   }
 
-  Table { rows: rows, too_springy, needs_a_test }
+  Table { rows, too_springy, needs_a_test }
 }
 
 pub fn outcome(fitting: [Family], sheet: Batch, pipe: Length, angles: [WholeAngle]) -> Outcome {

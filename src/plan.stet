@@ -105,7 +105,7 @@ pub fn make(sheet: Batch, catalogue: [Family]) -> Plan {
 
   Plan {
     fitting: metals.count(fitting),
-    tables: tables,
+    tables,
     advice: advice(sheet, tables),
     layouts: sheet.parts.map(part => layout.make(part, tables)),
     sizings: sheet.curves.map(curve => sizing.make(curve, sheet, fitting)),

@@ -25,12 +25,12 @@ fn expect_plain_table(sheet: Batch, catalogue: [Family]) {
 }
 
 test "generated batches get the plain solver's table" (_seed: u16) {
-  catalogue = metals.spread(5, 100)
+  catalogue = samples.small_catalogue()
   expect_plain_table(samples.any_batch(catalogue), catalogue)
 }
 
 test "so do batches whose parts ask for more angles" (_seed: u16) {
-  catalogue = metals.spread(5, 100)
+  catalogue = samples.small_catalogue()
   expect_plain_table(samples.any_batch_with_parts(catalogue), catalogue)
 }
 
@@ -91,7 +91,7 @@ fn expect_lengths_match_angles(sheet: Batch, catalogue: [Family]) {
 }
 
 test "a row's lengths are those of the bend that it gives" (_seed: u16) {
-  catalogue = metals.spread(5, 100)
+  catalogue = samples.small_catalogue()
   expect_lengths_match_angles(samples.any_batch(catalogue), catalogue)
 }
 

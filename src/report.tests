@@ -1,28 +1,13 @@
 // These tests read the printed table back, as its user would.
-import ./metals
 import ./plain { can_agree }
 import ./samples
-import ./units { WholeAngle }
-
-fn spanning(low: Int, bend_to: WholeAngle, high: Int) -> Row {
-  Row {
-    wanted: 90,
-    bend_to,
-    low,
-    high,
-    inside_radius: 1.0,
-    flat_length: 1.0,
-    setback: 1.0,
-    deduction: none,
-  }
-}
 
 test range {
-  spanning(94, 94, 94)    => "94°"
-  spanning(94, 94, 95)    => "94-95°"
-  spanning(151, 200, 360) => "151-360°"
-  spanning(151, 200, 361) => "151° or more"
-  spanning(360, 360, 361) => "360° or more"
+  Row { ..samples.row_of(90, 94), low: 94, high: 94 }    => "94°"
+  Row { ..samples.row_of(90, 94), low: 94, high: 95 }    => "94-95°"
+  Row { ..samples.row_of(90, 200), low: 151, high: 360 } => "151-360°"
+  Row { ..samples.row_of(90, 200), low: 151, high: 361 } => "151° or more"
+  Row { ..samples.row_of(90, 360), low: 360, high: 361 } => "360° or more"
 }
 
 test millimetres {
@@ -34,7 +19,7 @@ test millimetres {
 
 test "a section with no rows still passes on its table's request for a test" {
   needs_a_test = each(true, false)
-  sheet = batch.parse("thickness 1\nstretch 5%\npipes 20\ntest 20 90 85")
+  sheet = samples.one_mm_batch()
   found = Table { rows: [], too_springy: [90, 180], needs_a_test }
   expect allowed_section(sheet, 20, found).contains("some doubt") == needs_a_test
 }
@@ -78,7 +63,7 @@ fn expect_section(section: Str, found: Table) {
 }
 
 test "each pipe's section reads back as what was worked out for it" (_seed: u16) {
-  catalogue = metals.spread(5, 100)
+  catalogue = samples.small_catalogue()
   sheet = samples.any_batch(catalogue)
   worked = plan.make(sheet, catalogue) catch _ { return }
   sections = workshop_table(sheet, worked).split_text("\n\n").list()
@@ -100,7 +85,7 @@ test "each pipe's section reads back as what was worked out for it" (_seed: u16)
 test "a section ends by asking for one test, just when any of its angles is unsettled" (
   _seed: u16,
 ) {
-  catalogue = metals.spread(5, 100)
+  catalogue = samples.small_catalogue()
   sample = each(samples.any_batch(catalogue), samples.any_batch_with_parts(catalogue))
   sheet = Batch { ..sample, pipes: sample.pipes + sample.tests.map(made => made.pipe) }
   worked = plan.make(sheet, catalogue) catch _ { return }
@@ -122,7 +107,7 @@ test "a section ends by asking for one test, just when any of its angles is unse
 }
 
 test "a refused pipe's section points to the smallest pipe that isn't refused" (_seed: u16) {
-  catalogue = metals.spread(5, 100)
+  catalogue = samples.small_catalogue()
   sheet = samples.any_batch(catalogue)
   worked = plan.make(sheet, catalogue) catch _ { return }
   printed = workshop_table(sheet, worked)
@@ -143,7 +128,7 @@ fn quoted(sheet: Batch, text: Str) -> List<TestBend> {
 
 test "the plain solver bears out each printed contradiction, and finds no more pairs" (_seed: u16) {
   // The last test is made on a sheet of any thickness and metal.
-  catalogue = metals.spread(5, 100)
+  catalogue = samples.small_catalogue()
   honest = samples.any_batch(catalogue)
   stray = TestBend { ..samples.any_batch(catalogue).tests[0], line: 9 }
   sheet = Batch { ..honest, tests: honest.tests + [stray] }

@@ -1,9 +1,45 @@
-// Makes up batches for the other tests, by bending sheets of a known metal.
+// The batches, metals and rows that the other tests share. Generated batches come from bending
+// sheets of a known metal.
 import sim
 import ./batch { Batch, Part, PartBend, TestBend, WantedCurve }
+import ./geometry { Row }
 import ./metals { Family }
 import ./plain { Metal }
 import ./units { Degrees, Length, Millimetres, Reading, WholeAngle }
+
+// These 500 metals span the real catalogue, and are few enough for the plain solver.
+pub fn small_catalogue() -> List<Family> { metals.spread(5, 100) }
+
+// The first three lines of a batch, with no tests yet. Its limit allows pipes of 19 mm and up.
+pub fn one_mm_sheet(pipes: Str = "6 20") -> Text { "thickness 1\nstretch 5%\npipes {pipes}\n" }
+
+// That sheet, with a 20 mm pipe and one test.
+pub fn one_mm_batch(made: Str = "20 90 85") -> Batch {
+  batch.parse(one_mm_sheet("20") + "test {made}")
+}
+
+pub const drum_file: Str = embed "../examples/drum.txt"
+pub const drum_table: Str = embed "../examples/drum.out"
+
+// That file's sheet and three tests, with these pipes and no angles. It has six lines.
+pub fn drum(pipes: Str = "6 21.3 60.3") -> Text {
+  kept = drum_file.lines().filter(line => line.cut(' ').0 is "thickness" | "stretch" | "test")
+  "pipes {pipes}\n{kept.join("\n")}\n"
+}
+
+// A row with these angles, no doubt and made-up lengths.
+pub fn row_of(wanted: WholeAngle, bend_to: WholeAngle) -> Row {
+  Row {
+    wanted,
+    bend_to,
+    low: bend_to,
+    high: bend_to,
+    inside_radius: 1.0,
+    flat_length: 1.0,
+    setback: 1.0,
+    deduction: none,
+  }
+}
 
 // Where a sheet of this metal ends up.
 pub fn released(metal: Metal, thickness: Length, pipe: Length, bent_to: Int) -> F64 {

@@ -38,7 +38,7 @@ test "a pipe that leaves exactly the radius is enough, from 0.1 mm up to 100 m" 
 }
 
 test "the stretch limit comes before a curve's being too springy" {
-  sheet = batch.parse("thickness 1\nstretch 5%\npipes 20\ntest 20 90 85")
+  sheet = samples.one_mm_batch()
   steel = [Family { hardening: 0.0, strengths: [0.002] }]
   expect make(WantedCurve { radius: 5, angle: 360 }, sheet, steel) is :refused_pipe(_, _)
   expect make(WantedCurve { radius: 50, angle: 360 }, sheet, steel) is :too_springy
@@ -60,7 +60,7 @@ test "generated curves print as the plain solver's do" (_seed: u16) {
 }
 
 test "any curves add their own lines, and change nothing else" (a: WantedCurve, b: WantedCurve) {
-  catalogue = metals.spread(5, 100)
+  catalogue = samples.small_catalogue()
   bare = samples.any_batch_with_parts(catalogue)
   curved = Batch { ..bare, curves: samples.any_curves() + [a, b] }
   bare_plan = plan.make(bare, catalogue) catch _ { return }
@@ -85,7 +85,7 @@ test "the table shows that a curve's pipe is enough, and that 0.1 mm less isn't"
   curve: WantedCurve,
 ) {
   fitting = metals.spread(2, 5)
-  sheet = Batch { ..batch.parse("thickness 1\nstretch 100%\npipes 20\ntest 20 90 85"), thickness }
+  sheet = Batch { ..samples.one_mm_batch(), thickness, limit: units.hundred_percent }
   :sized(pipe, _) = make(curve, sheet, fitting) else return
 
   // At a tie, the table's own division may round either way.
