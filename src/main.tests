@@ -314,39 +314,6 @@ test "with no table, there are no gauges" with scenarios {
   })
 }
 
-test "the gauges don't overwrite the batch file, and aren't lost silently" with scenarios {
-  with_tool(() => {
-    expect run_command("drum -g ./drum").exit_code == 2
-    expect read_file("drum") == drum_file
-    expect run_command("drum -g missing/g.html").exit_code == 3
-  })
-}
-
-test "nor do they overwrite a batch file that comes on standard input" with scenarios {
-  with_tool(() => {
-    result = run_command("-g drum", input: drum_file)
-    expect read_file("drum") == drum_file
-    expect result.exit_code == 2
-  })
-}
-
-test "no run loses a file of test bends, whichever batch it reads" with scenarios {
-  measurements = each(
-    drum_file,
-    one_mm_sheet() + "test 20 90 85",
-    "\u{feff}test 20 90 85  # the rest is still to come",
-    "thicknes 1\r\n\ttest 20 90 85,5\r\n",
-  )
-
-  arguments = each("-g kept", "drum -g kept", "-g ./kept drum", "kept -g kept")
-  with_tool(() => {
-    write_file("kept", measurements)
-    result = run_command(arguments, input: drum_file)
-    expect read_file("kept") == measurements
-    expect result.exit_code == 2
-  })
-}
-
 fn expect_no_overwrite(result: CommandResult) {
   expect result.exit_code == 2 and result.stdout == "" and result.stderr.contains("overwrite")
 }
@@ -362,18 +329,35 @@ fn run_while_saving(contents: [u8], input: Str) -> CommandResult {
   CommandResult { exit_code, stdout: process.stdout(), stderr: process.stderr() }
 }
 
-test "the gauges don't overwrite a batch in UTF-16, or a file of parts" with scenarios {
+test "gauges overwrite none of a user's files, wherever the batch comes from" with scenarios {
   tray = "part tray 40 90 200\n"
-  contents =
-    each(concat([[0xff, 0xfe], drum_file.bytes.flat_map(byte => [byte, 0])]), copy tray.bytes)
+  contents = each(
+    copy drum_file.bytes,
+    concat([[0xff, 0xfe], drum_file.bytes.flat_map(byte => [byte, 0])]),  // in UTF-16
+    concat([one_mm_sheet(), "test 20 90 85"]),
+    copy "\u{feff}test 20 90 85  # the rest is still to come".bytes,
+    copy "thicknes 1\r\n\ttest 20 90 85,5\r\n".bytes,
+    copy tray.bytes,
+  )
+
+  arguments = each(
+    "-g kept",
+    "--gauges kept",
+    "drum -g kept",
+    "-g ./kept drum",
+    "kept -g kept",
+    "kept -g ./kept",
+  )
+
+  input: Text = each(drum_file, drum() + tray)
   with_tool(() => {
     write_file("kept", contents)
-    expect_no_overwrite(run_command("--gauges kept", input: drum() + tray))
+    expect_no_overwrite(run_command(arguments, input: input))
     expect read_file_bytes("kept") == contents
   })
 }
 
-test "nor do they overwrite a batch that's saved as it's typed" with scenarios {
+test "gauges don't overwrite a batch that's saved as it's typed" with scenarios {
   with_tool(() => {
     write_file("kept", "")
     expect_no_overwrite(run_while_saving(drum_file, drum_file))
@@ -992,8 +976,9 @@ test "the table's advice may be a pipe over 100 m, but a curve's may not" with s
 
 test "gauges that can't be saved exit with 3, and the table isn't printed" with scenarios {
   input = "thickness 0.9\nstretch 12%\npipes 21.3\ntest 21.3 90 86\n"
+  arguments = each("--gauges missing/gauges.html", "drum -g missing/g.html")
   with_tool(() => {
-    result = run_command("--gauges missing/gauges.html", input: input)
+    result = run_command(arguments, input: input)
     expect result.exit_code == 3 and result.stdout == ""
     expect result.stderr.contains("the gauges weren't written")
   })
