@@ -58,7 +58,7 @@ test "the verdict is the one found by trying every group" (masks: [u8; 6], count
   expect_verdict(masks[..1 + count % 6])
 }
 
-test "so it is for any four tests of four metals" {
+test "any four tests of four metals get the verdict found by trying every group" {
   for n in 0..1 << 16 {
     expect_verdict(List.filled_by(4, i => u8((n >> (4 * i)) & 15)))
   }

@@ -17,7 +17,7 @@ test "any test bend keeps the same metals as the plain solver" (
   expect_plain_fit(metals.spread(3, 50), thickness, tolerance, bend)
 }
 
-test "so does a likely one, which keeps only some" {
+test "a likely test bend, which keeps only some metals, keeps the plain solver's" {
   bend = TestBend { line: 1, pipe: each(6, 21.3, 114), bent_to: 90, sprang_to: each(40, 80, 87.5) }
   expect_plain_fit(metals.spread(5, each(64, 77)), 0.9, 1, bend)
 }

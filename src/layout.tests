@@ -60,7 +60,7 @@ test "generated parts are printed as the plain solver lays them out, and come ou
   expect_plain_parts(samples.any_batch_with_parts(catalogue), catalogue)
 }
 
-test "so are a part with every angle, and parts with several things wrong" {
+test "a part with every angle, and parts with several things wrong, match the plain solver's" {
   zigzag = List.filled_by(180, i => " {i + 1} 120.04 -{180 - i}@40 130.049").join("")
   sheet = batch.parse(
     samples.one_mm_sheet("6 20 40 150 400") + """

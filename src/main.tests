@@ -202,7 +202,7 @@ test "a pipe that can't make any of the bends isn't recommended" with scenarios 
   })
 }
 
-test "a pipe that can make only some of them is recommended, and gets its gauge" with scenarios {
+test "a pipe that can make only some angles is recommended, and gets its gauge" with scenarios {
   with_tool(() => {
     result =
       run_command("-g g.html", input: one_mm_sheet() + "pipes 2000\ntest 20 90 80\nangles 90 360")
@@ -249,7 +249,7 @@ test "a pipe that's likely too springy asks for a test, if some metal could use 
   })
 }
 
-test "so it does beside a pipe that has rows and a gauge" with scenarios {
+test "a too-springy pipe asks for a test beside one that has rows and a gauge" with scenarios {
   with_tool(() => {
     write_file("old.html", saved_opening + "<style>\n")
     result = run_command("--gauges old.html", input: one_test_lines + "pipes 21.3 400")
@@ -460,7 +460,7 @@ test "a reader that goes away ends the tool with 141" with scenarios {
   })
 }
 
-test "it doesn't leave an earlier batch's gauges in the file" with scenarios {
+test "a reader that goes away doesn't leave an earlier batch's gauges in the file" with scenarios {
   with_tool(() => {
     _ = run_command("-g g.html", input: one_mm_sheet() + "test 20 90 85")
     process = start_command("drum -g g.html")
@@ -491,7 +491,7 @@ test "a part comes after the table, which is otherwise the same" with scenarios 
   })
 }
 
-test "bends may turn the other way, and their angles join the usual ones" with scenarios {
+test "a part's bends may turn the other way, and their angles join the usual ones" with scenarios {
   parts = "part hat 25 90 40 -90 80 -90 40 90 25\n"
     + "part hood 100 37@60.300 150 -100 30.25  # the pipes come later\n"
 
@@ -546,7 +546,7 @@ test "a part is warned that its legs meet, if both are long enough" with scenari
   })
 }
 
-test "a springy bend is refused, or leaves the blank in doubt" with scenarios {
+test "a part's springy bend is refused, or leaves the blank in doubt" with scenarios {
   input = "thickness 0.4\nstretch 12%\npipes 12 300\nangles 30\ntest 12 180 170\n"
     + "test 60.3 180 143\npart drum 900 180@300 900\npart shield 600 68@300 600\n"
 
@@ -680,7 +680,7 @@ test "any bytes in a name are kept exactly, or refused" (first: u8, rest: List<u
   expect_exact_or_refused("a{text}")
 }
 
-test "so is each single byte, and each character near the ones that are refused" {
+test "a name with any one byte, or a character near the refused ones, is kept exactly or refused" {
   for byte in 0..256 { expect_exact_or_refused(['a', u8(byte)]) }
   for code in 0..256 {
     for start in [0, 0x2000, 0xff80] {
@@ -801,7 +801,7 @@ test "a refused curve points to the smallest pipe within the limit, whatever the
   })
 }
 
-test "that pipe may be 100 m, but no more" with scenarios {
+test "the pipe that a refused curve points to may be 100 m, but no more" with scenarios {
   (thickness, ending) = each(
     ("25000", "is 100000 mm, but the sheet is likely too springy for it.\n"),
     ("25000.001", "%. No pipe up to 100 m is within the limit.\n"),

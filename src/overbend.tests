@@ -14,7 +14,7 @@ test "the lanes find the plain solver's angles" (shares: List<Kept>, wanted: Who
     == shares.map(kept => plain.overbend(kept, wanted))
 }
 
-test "they do so for every share that a metal could keep" {
+test "the lanes find the plain solver's angle for every share that a metal could keep" {
   wanted: WholeAngle = each(1, 90, 360)
   shares = List.filled_by(whole + 1, kept => Kept(i32(kept)))
   for kept, angle in search_all(shares, wanted) { expect angle == plain.overbend(kept, wanted) }

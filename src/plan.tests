@@ -29,12 +29,12 @@ test "generated batches get the plain solver's table" (_seed: u16) {
   expect_plain_table(samples.any_batch(catalogue), catalogue)
 }
 
-test "so do batches whose parts ask for more angles" (_seed: u16) {
+test "batches whose parts ask for more angles get the plain solver's table" (_seed: u16) {
   catalogue = samples.small_catalogue()
   expect_plain_table(samples.any_batch_with_parts(catalogue), catalogue)
 }
 
-test "so does a real batch, with the whole catalogue" {
+test "a real batch gets the plain solver's table, with the whole catalogue" {
   set_time_limit(120s)
   text = "thickness 0.9\nstretch 12%\npipes 6 12 60.3 400\ntest 12 90 87\ntest 60.3 120 107"
   expect make(batch.parse(text), metals.catalogue()).fitting > 0
@@ -95,7 +95,7 @@ test "a row's lengths are those of the bend that it gives" (_seed: u16) {
   expect_lengths_match_angles(samples.any_batch(catalogue), catalogue)
 }
 
-test "so they are when just two metals fit, which need 327 and 333 degrees" {
+test "a row's lengths match its angle when just two metals fit, which need 327 and 333 degrees" {
   sheet = batch.parse("""
     thickness 0.3
     stretch 20%
