@@ -168,3 +168,15 @@ test "a bad curve's line is named" {
 
   expect mistake_in("{smallest}curve 50 90\ncurve {values}").starts_with("6: {start}")
 }
+
+test "a damaged file is read or refused, and never panics" (position: u16, new_byte: u8?) {
+  var input = copy samples.drum_file.bytes
+  index = Int(position) % input.size
+  if new_byte is some(byte) { input[index] = byte } else { input.truncate(index) }
+  sheet = parse(input.utf8_lossy()) catch mistake {
+    expect not mistake.message.is_empty()
+    return
+  }
+
+  expect sheet.pipes.is_sorted() and sheet.angles.is_sorted()
+}

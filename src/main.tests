@@ -3,9 +3,10 @@ import server/scenarios {
   CommandResult, main_host, read_file, read_file_bytes, run_command, start_command, write_file,
 }
 import sim
-import ./samples { drum, drum_file, drum_table, one_mm_sheet }
+import ./samples { drum, drum_file, drum_table, one_mm_sheet, saved_opening }
 
-fn with_tool(scene: fn()) {
+// Runs a scene on a simulated machine that has the tool, and the example batch in the file "drum".
+pub fn with_tool(scene: fn()) {
   scenarios.run(main, autostart: false, files: [("drum", drum_file)], scene)
 }
 
@@ -31,152 +32,6 @@ test "bad input exits with 2" with scenarios {
     expect run_command("--help").stdout.contains("test 21.3 90 85")
     expect run_command("--help").stdout.contains("part tray 40 90")
     expect run_command("--help").stdout.contains("curve 50 90")
-  })
-}
-
-test "a stray test is named, and there's no table" with scenarios {
-  with_tool(() => {
-    result =
-      run_command("", input: one_mm_sheet() + "test 20 90 75\ntest 20 90 85\ntest 20 180 170")
-    expect result.exit_code == 1 and result.stderr == "springback: the test bends need checking\n"
-    expect result.stdout == """
-      There's no table, because no metal fits all the test bends within 1°.
-
-      The test on line 4 (20 mm pipe, 90° sprang back to 75°) contradicts:
-        line 5 (20 mm pipe, 90° sprang back to 85°)
-        line 6 (20 mm pipe, 180° sprang back to 170°)
-
-      The other tests agree with each other, so repeat or remove line 4.
-
-      """
-  })
-}
-
-test "two named tests that contradict each other are in each other's lists" with scenarios {
-  input = """
-    thickness 0.9
-    stretch 12%
-    pipes 21.3
-    test 21.3 90 86
-    test 21.3 90 80
-    test 21.3 90 74
-    """
-
-  with_tool(() => {
-    result = run_command("", input: input)
-    expect result.exit_code == 1 and result.stdout == """
-      There's no table, because no metal fits all the test bends within 1°.
-
-      The test on line 5 (21.3 mm pipe, 90° sprang back to 80°) contradicts:
-        line 4 (21.3 mm pipe, 90° sprang back to 86°)
-        line 6 (21.3 mm pipe, 90° sprang back to 74°)
-
-      The test on line 6 (21.3 mm pipe, 90° sprang back to 74°) contradicts:
-        line 4 (21.3 mm pipe, 90° sprang back to 86°)
-        line 5 (21.3 mm pipe, 90° sprang back to 80°)
-
-      There's no telling which is wrong. Repeat them, or add another test.
-
-      """
-  })
-}
-
-test "a test can have both kinds of list, and one that fits no metal is in none" with scenarios {
-  input = """
-    thickness 0.9
-    stretch 12%
-    pipes 21.3
-    test 12 180 176
-    test 114.3 180 148
-    test 60.3 180 158
-    test 21.3 180 172
-    test 21.3 90 75
-    test 21.3 90 94
-    """
-
-  with_tool(() => {
-    result = run_command("", input: input)
-    expect result.exit_code == 1 and result.stdout == """
-      There's no table, because no metal fits all the test bends within 1°.
-
-      The test on line 5 (114.3 mm pipe, 180° sprang back to 148°) contradicts:
-        line 8 (21.3 mm pipe, 90° sprang back to 75°)
-
-      The test on line 5 (114.3 mm pipe, 180° sprang back to 148°) contradicts these taken together:
-        line 4 (12 mm pipe, 180° sprang back to 176°)
-        line 6 (60.3 mm pipe, 180° sprang back to 158°)
-
-      The test on line 8 (21.3 mm pipe, 90° sprang back to 75°) contradicts:
-        line 4 (12 mm pipe, 180° sprang back to 176°)
-        line 5 (114.3 mm pipe, 180° sprang back to 148°)
-        line 6 (60.3 mm pipe, 180° sprang back to 158°)
-        line 7 (21.3 mm pipe, 180° sprang back to 172°)
-
-      The test on line 9 (21.3 mm pipe, 90° sprang back to 94°) ends more bent than it was held.
-        Count angles from flat, and not inside the corner.
-
-      There's no telling which is wrong. Repeat them, or add another test.
-
-      """
-  })
-}
-
-test "every stray is to be repeated, if two or more other tests agree" with scenarios {
-  (tests, ending) = each(
-    ("test 20 90 75\ntest 20 90 85\ntest 20 90 65\ntest 20 90 85", "remove line 4 and line 6.\n"),
-    ("test 20 90 85\ntest 900 90 90", "Check its numbers, and the thickness.\n"),
-  )
-
-  with_tool(() => {
-    expect run_command("", input: one_mm_sheet() + tests).stdout.ends_with(ending)
-  })
-}
-
-test "each kind of contradiction has its own words" with scenarios {
-  (tests, words) = each(
-    ("test 20 90 80\ntest 20 90 85", "no telling which is wrong"),
-    ("test 10 90 80\ntest 40 90 86", "80°) contradicts:\n  line 5"),  // tighter, yet springier
-    ("test 20 90 95", "Count angles from flat"),
-    ("test 900 90 90", "fits no likely metal"),
-    ("test 10 180 172\ntest 40 180 164\ntest 160 180 118", "taken together"),
-  )
-
-  with_tool(() => {
-    result = run_command("", input: one_mm_sheet() + tests)
-    expect result.exit_code == 1 and result.stdout.contains(words)
-  })
-}
-
-test "a report quotes the user's own lines, numbers and tolerance" with scenarios {
-  input = one_mm_sheet() + "tolerance 2.5" + "\n".repeat(8) + "test 33.7 45.5 "
-  with_tool(() => {
-    expect run_command("", input: input + "42").stdout.contains("1 test bend read to within 2.5°,")
-    expect run_command("", input: input + "50.25").stdout == """
-      There's no table, because no metal fits all the test bends within 2.5°.
-
-      The test on line 12 (33.7 mm pipe, 45.5° sprang back to 50.25°) ends more bent than it was held.
-        Count angles from flat, and not inside the corner.
-
-      """
-  })
-}
-
-test "readings on either side of one angle agree, if each is within the tolerance" with scenarios {
-  tests = each(
-    "test 20 90 84\ntest 20 90 85\ntest 20 90 86",
-    "test 20 90 85\ntest 20 180 173",
-    "test 20 90 85\ntest 20 90 86\ntolerance 0.5",
-  )
-
-  with_tool(() => {
-    expect run_command("", input: one_mm_sheet() + tests).exit_code == 0
-  })
-}
-
-test "a wider tolerance lets rough tests agree" with scenarios {
-  with_tool(() => {
-    result = run_command("", input: one_mm_sheet() + "test 20 90 80\ntest 20 90 85\ntolerance 3")
-    expect result.exit_code == 0 and result.stdout.contains("   90°      98°")
   })
 }
 
@@ -365,9 +220,6 @@ test "gauges don't overwrite a batch that's saved as it's typed" with scenarios 
   })
 }
 
-// Files that people already have begin like this, so it mustn't follow a change to the gauges.
-const saved_opening = "<!doctype html>\n<meta charset='utf-8'>\n<title>Overbend gauges</title>\n"
-
 // The last three have no table: their tests clash, their pipe is refused, or they're bad input.
 const batches: List<Text> = [
   one_mm_sheet() + "test 20 90 85",
@@ -419,37 +271,6 @@ test "a file that can't be read is kept" with scenarios {
     main_host().edit_disk(disk => { disk.denied = ["kept"] })
     expect_no_overwrite(run_command("drum -g kept"))
   })
-}
-
-test "any numbers in range get an answer, with no broken number in it" (
-  thickness: units.Length,
-  limit: units.StretchLimit,
-  tolerance: units.Tolerance,
-  pipe: units.Length,
-  angle: units.WholeAngle,
-  first: batch.TestBend,
-  second: batch.TestBend?,
-) {
-  var tests = [first].map(bend => bend)
-  if second is some(bend) { tests.push(bend) }
-  sheet = batch.Batch { thickness, limit, tolerance, pipes: [pipe], angles: [angle], tests }
-  text = report.workshop_table(sheet, plan.make(sheet, metals.spread(4, 40))) catch found {
-    report.contradictions(sheet, found)
-  }
-
-  expect not text.contains("inf") and not text.contains("NaN") and not text.contains("of -")
-}
-
-test "a damaged file is read or refused, and never panics" (position: u16, new_byte: u8?) {
-  var input = copy drum_file.bytes
-  index = Int(position) % input.size
-  if new_byte is some(byte) { input[index] = byte } else { input.truncate(index) }
-  sheet = batch.parse(input.utf8_lossy()) catch mistake {
-    expect not mistake.message.is_empty()
-    return
-  }
-
-  expect sheet.pipes.is_sorted() and sheet.angles.is_sorted()
 }
 
 test "a reader that goes away ends the tool with 141" with scenarios {
@@ -923,25 +744,6 @@ test "parts named Lid and lid are both laid out, on a pipe that's exactly at the
 
   with_tool(() => {
     expect run_command("", input: input) == CommandResult { stdout }
-  })
-}
-
-test "a test that fits no metal is to be repeated, if the others agree" with scenarios {
-  input = one_mm_sheet("20") + "tolerance 0.5\ntest 20 90 85\ntest 900 90 90\ntest 20 180 170\n"
-
-  with_tool(() => {
-    result = run_command("-g gauges.html", input: input)
-    expect result.exit_code == 1 and result.stdout == """
-      There's no table, because no metal fits all the test bends within 0.5°.
-
-      The test on line 6 (900 mm pipe, 90° sprang back to 90°) fits no likely metal.
-        Check its numbers, and the thickness.
-
-      The other tests agree with each other, so repeat or remove line 6.
-
-      """
-
-    expect result.stderr.contains("no gauges were written") and read_file("gauges.html") is none
   })
 }
 

@@ -1,6 +1,7 @@
 // These tests read the printed table back, as its user would.
 import ./plain { can_agree }
 import ./samples
+import ./metals
 
 test range {
   Row { ..samples.row_of(90, 94), low: 94, high: 94 }    => "94°"
@@ -153,4 +154,23 @@ test "the plain solver bears out each printed contradiction, and finds no more p
 
     expect can_agree(catalogue, sheet, cleared)
   }
+}
+
+test "any numbers in range get an answer, with no broken number in it" (
+  thickness: Length,
+  limit: units.StretchLimit,
+  tolerance: units.Tolerance,
+  pipe: Length,
+  angle: units.WholeAngle,
+  first: TestBend,
+  second: TestBend?,
+) {
+  var tests: List<TestBend> = [first]
+  if second is some(bend) { tests.push(bend) }
+  sheet = Batch { thickness, limit, tolerance, pipes: [pipe], angles: [angle], tests }
+  text = workshop_table(sheet, plan.make(sheet, metals.spread(4, 40))) catch found {
+    contradictions(sheet, found)
+  }
+
+  expect not text.contains("inf") and not text.contains("NaN") and not text.contains("of -")
 }

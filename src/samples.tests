@@ -27,6 +27,10 @@ pub fn drum(pipes: Str = "6 21.3 60.3") -> Text {
   "pipes {pipes}\n{kept.join("\n")}\n"
 }
 
+// Gauges that people already have begin like this, so it mustn't follow a change to the program.
+pub const saved_opening =
+  "<!doctype html>\n<meta charset='utf-8'>\n<title>Overbend gauges</title>\n"
+
 // A row with these angles, no doubt and made-up lengths.
 pub fn row_of(wanted: WholeAngle, bend_to: WholeAngle) -> Row {
   Row {
