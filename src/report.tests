@@ -1,7 +1,7 @@
 // These tests read the printed table back, as its user would.
+import ./metals
 import ./plain { can_agree }
 import ./samples
-import ./metals
 
 test range {
   Row { ..samples.row_of(90, 94), low: 94, high: 94 }    => "94°"
