@@ -40,14 +40,14 @@ spec fn is_beyond_tests(sheet: Batch, pipe: Length, wanted: WholeAngle) -> Bool 
 
 // Beyond the tests, some metal can make an angle that's too springy for most, or a row's range
 // reaches over twice the tolerance from its "bend to".
-spec fn is_unsettled(found: Table, shares: [Kept], sheet: Batch, pipe: Length) -> Bool {
+pub spec fn is_unsettled(found: Table, shares: [Kept], sheet: Batch, pipe: Length) -> Bool {
   has_long_shot = any wanted in found.too_springy {
     is_beyond_tests(sheet, pipe, wanted)
       and any angle in answers(shares, wanted) { angle <= full_turn }
   }
 
   has_wide_row = any row in found.rows {
-    leeway = 2 * sheet.tolerance.units / Degrees(1).units
+    leeway = 2 * sheet.tolerance.units / Degrees(1).units  // in whole degrees
     is_beyond_tests(sheet, pipe, row.wanted)
       and (row.low < row.bend_to - leeway or row.high > row.bend_to + leeway)
   }
@@ -113,7 +113,9 @@ pub fn outcome(fitting: [Family], sheet: Batch, pipe: Length, angles: [WholeAngl
   claim (result is :refused) == overstretches(sheet.thickness, sheet.limit, pipe)
   claim if result is :allowed(found) {
     shares = shares_on(fitting, sheet.thickness, pipe)
-    is_table_of(found, shares, angles) and is_on_target(found, shares)
+    is_table_of(found, shares, angles)
+      and is_on_target(found, shares)
+      and found.needs_a_test == is_unsettled(found, shares, sheet, pipe)
   }
 
   if not stretch_limit.is_allowed(sheet.thickness, sheet.limit, pipe) { return :refused }

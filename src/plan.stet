@@ -5,7 +5,7 @@ import ./batch { Batch }
 import ./fit { explains_all, fitting_metals, is_borne_out }
 import ./layout { Layout }
 import ./metals { Family, members_of }
-import ./pipe_table { PipeTable, is_on_target, is_table_of }
+import ./pipe_table { PipeTable, is_on_target, is_table_of, is_unsettled }
 import ./sizing { Sizing }
 import ./stretch_limit { is_least_diameter, is_smallest_allowed, overstretches }
 import ./units { Length, Millimetres }
@@ -74,7 +74,9 @@ pub fn make(sheet: Batch, catalogue: [Family]) -> Plan {
       stretch = units.surface_stretch(sheet.thickness, table.pipe)
       shares = fitting_metals(sheet, catalogue).map(metal => metal.share(stretch))
       if table.outcome is :allowed(found) {
-        is_table_of(found, shares, sheet.angles_on(table.pipe)) and is_on_target(found, shares)
+        is_table_of(found, shares, sheet.angles_on(table.pipe))
+          and is_on_target(found, shares)
+          and found.needs_a_test == is_unsettled(found, shares, sheet, table.pipe)
       }
     }
   }
