@@ -1,7 +1,7 @@
 // Lays out a part from the rows of its pipes' tables, or finds why it can't be made.
 import ./batch { Part, PartBend }
 import ./geometry { Row }
-import ./marks { Blank, Arc, ShortLeg, Tenths, picometres }
+import ./marks { Arc, Blank, ShortLeg, Tenths, picometres }
 import ./pipe_table { PipeTable }
 import ./units { Length, WholeAngle, half_turn }
 

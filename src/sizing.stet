@@ -14,6 +14,7 @@ type Steps = Int where 1 <= it <= most_steps
 
 fn diameter(steps: Steps) -> Length { Length(pipe_step * steps) }
 
+// The claims' own version of `pipe_table.shares_on`, which bends one metal at a time.
 spec fn shares_of(candidates: [Metal], thickness: Length, pipe: Length) -> [Kept] {
   candidates.map(metal => metal.share(units.surface_stretch(thickness, pipe)))
 }
