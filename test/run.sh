@@ -23,6 +23,14 @@ cp "$examples/drum.txt" drum.txt
 expect_exit 0 "$PROGRAM" drum.txt
 diff "$examples/drum.out" out
 
+# README.md shows that batch and its table, in its first and third fenced blocks.
+readme_block() {
+  awk -v wanted="$1" '/^```/ { fences++; next } fences == 2 * wanted - 1' "$examples/../README.md"
+}
+
+readme_block 1 | diff drum.txt -
+readme_block 3 | diff out -
+
 { cat drum.txt; echo 'test 21.3 90 76'; } > stray.txt
 expect_exit 1 "$PROGRAM" stray.txt
 expect_text out 'repeat or remove line 11'
