@@ -45,6 +45,8 @@ fn leaves_at_least(fitting: [Family], thickness: Length, pipe: Length, radius: L
     shares.map(kept => i32(whole - kept)),
     least_lost - 1,
   )
+
+  // A metal is left wide enough exactly when it loses at least this much of the bend.
   prove every kept: Kept {
     (wrapped * whole >= wanted * kept) == (whole - kept >= least_lost)
   }
