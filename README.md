@@ -166,8 +166,8 @@ and sums are checked as it runs, and a bad one would stop it.
 
 - **The stretch limit.** A pipe is refused exactly when it would stretch the surface past the limit.
   No row, gauge, part or curve is made on such a pipe.
-- **Suggested pipes.** The table points to your smallest pipe within the limit. Any other size
-  that's suggested is within the limit, and 0.1 mm less wouldn't be.
+- **Suggested pipes.** The table points to your smallest pipe within the limit, if you have one. Any
+  other size that's suggested is within the limit, and 0.1 mm less wouldn't be.
 - **The fit.** Your tests are accepted exactly when some one metal fits them all. A table is made
   from all such metals and no others, and working on many at once changes no metal's answer.
 - **Contradictions.** If the tests aren't accepted, at least one is named, and no metal fits both it
@@ -186,8 +186,8 @@ and sums are checked as it runs, and a bad one would stop it.
   table. If the bends have those rows' sizes, the rounded marks make every leg and bend within
   0.1 mm, however many there are. No mark runs backwards or off the blank.
 - **Curves.** A curve's pipe leaves more than half of the metals with at least your radius, and one
-  0.1 mm smaller wouldn't. Its angles follow the table's rule, and a reason for refusing it is true.
-  The tables and parts are the same with or without curves.
+  0.1 mm smaller wouldn't. Its "bend to" and "could be" follow the table's rule, and a reason for
+  refusing it is true. The tables and parts are the same with or without curves.
 
 ## What's only tested
 - **The physics** and the choice of possible metals are tested. The model agrees with a plain
